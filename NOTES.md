@@ -1,0 +1,22 @@
+# Notes
+
+## Open questions
+SPEC.md is a short brief. These are the readings that were chosen where it's silent.
+- **Does one caller send all of a mix?** Yes: a connection is one mix, and nothing outlives it.
+- **May one track's blocks come out of order?** No. Tracks interleave freely, but each block starts
+  where its track's last one ended, and any other is refused with the position that's expected.
+- **When is a voice "active"?** While it's louder than a threshold, and for a hold time after that.
+  So the music comes back up in a long pause, even if the pause is sent as samples.
+- **What does "told to wait" do with the block?** It's refused, and the caller sends it again.
+- **Does declared silence have to wait?** No, since it takes no memory.
+
+## Rules that must always hold
+1. The output is exactly as long as the end position of the last track, with no gap and no repeat.
+2. A stretch is never mixed until every open track has supplied samples or declared silence for it,
+   and it's returned as soon as they all have.
+3. Overloud sums are clamped and counted, and never wrap around.
+4. Every sample, volume, pan and fade lands on the exact position that it was given, however the
+   tracks were cut into blocks and interleaved. One that comes too late for that is refused.
+5. Background tracks dip while a voice is active, and come back afterward. No other track dips.
+6. A track that runs too far ahead is told to wait, but the track that the mix needs never is.
+7. A refused command changes nothing.
