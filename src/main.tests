@@ -1,0 +1,116 @@
+// These tests run the real main on a simulated network and clock.
+import server/scenarios { checkpoint, send_sigterm, wait, write_bytes }
+
+fn with_server(scenario: fn()) {
+  scenarios.run(main, settings: ["--listen", "127.0.0.1:8090"], scenario)
+}
+
+// Shows what the server sent, with each block's bytes as a list of (left, right) samples.
+fn readable(bytes: [u8]) -> Text {
+  var text = "", at = 0
+  while at < bytes.size {
+    line = bytes[at..].cut('\n').0.utf8_lossy()
+    at += line.size + 1
+    text.add(line)
+    if line.words().list() is ["audio", _, size_word, ..] {
+      size = size_word.to_int() else panic("a block's size is a number")
+      samples = bytes[at..at + size].load_le16s(bits => i16.wrap(bits))
+      for i in 0..samples.size by 2 { text.add(" ({samples[i]},{samples[i + 1]})") }
+      at += size
+    }
+
+    text.add("\n")
+  }
+
+  text
+}
+
+// Sends bytes on the named connection, and returns what arrives within a second.
+fn send_on(connection: Str, bytes: [u8]) -> Text {
+  readable(write_bytes(connection, bytes, 1s).bytes())
+}
+
+fn send(bytes: [u8]) -> Text { send_on("caller", bytes) }
+
+fn expect_last_reply(bytes: [u8], expected: Str) {
+  reply = write_bytes("caller", bytes, 1s)
+  expect readable(reply.bytes()) == expected
+  expect reply.is_closed()
+}
+
+// ## Lining tracks up
+
+test "a stretch is returned once every open track has covered it" with scenarios {
+  with_server(() => {
+    expect send("open a 0\nopen b 0\nsilence a 0 3\n") == "ok\nok\nok\n"
+    expect send("silence b 0 2\n") == "audio 0 8 (0,0) (0,0)\nok\n"
+    expect send("silence b 2 2\n") == "audio 2 4 (0,0)\nok\n"
+    expect send("end b 4\n") == "ok\n"
+    expect send("finish\n") == "error still-open a\n"
+    expect send("end a 3\n") == "audio 3 4 (0,0)\nok\n"
+    expect_last_reply("finish\n", "done 4\n")
+  })
+}
+
+test "a mix with no tracks is empty" with scenarios {
+  with_server(() => expect_last_reply("finish\n", "done 0\n"))
+}
+
+test "a track can join at any position that hasn't been mixed" with scenarios {
+  with_server(() => {
+    expect send("open a 1\n") == "audio 0 4 (0,0)\nok\n"
+    expect send("open b 0\n") == "error late 1\n"
+    expect send("open a 1\n") == "error name-taken\n"
+    expect send("end a 1\nopen a 2\n") == "ok\naudio 1 4 (0,0)\nok\n"
+  })
+}
+
+test "a gap, an overlap and a misplaced end are refused" with scenarios {
+  with_server(() => {
+    expect send("open a 0\nopen b 5\n") == "ok\nok\n"
+    for line in ["silence b 6 1\n", "silence b 4 2\n", "end b 4\n", "end b 6\n"] {
+      expect send(line) == "error out-of-order 5\n"
+    }
+
+    expect send("silence c 0 1\nend c 0\n") == "error no-such-track\n".repeat(2)
+    expect send("silence b 5 999999999996\n") == "error too-long\n"
+    expect send("silence b 5 999999999995\n") == "ok\n"
+  })
+}
+
+test "a mix has room for 32 tracks" with scenarios {
+  with_server(() => {
+    for i in 0..32 { expect send("open t{i} 0\n") == "ok\n" }
+    expect send("open extra 0\n") == "error too-many-tracks\n"
+    expect send("end t0 0\nopen extra 0\n") == "ok\nok\n"
+  })
+}
+
+// ## Connections
+
+test "a bad line closes the connection" with scenarios {
+  line =
+    each("", "play", "open a", "open a! 0", "open a -1", "end a 1000000000001", "x".repeat(300))
+  with_server(() => expect_last_reply("{line}\nfinish\n", "error bad-command\n"))
+}
+
+test "a caller may pause for minutes, but not forever" with scenarios {
+  with_server(() => {
+    expect send("open a 0\n") == "ok\n"
+    wait(9m)
+    expect send("end a 0\n") == "ok\n"
+    wait(11m)
+    expect_last_reply("", "error idle\n")
+  })
+}
+
+test "a shutdown tells an idle caller, and doesn't wait for it" with scenarios {
+  with_server(() => {
+    expect send("open a 0\n") == "ok\n"
+    since = checkpoint()
+    send_sigterm()
+    expect since.exit_codes() == [0]
+    expect checkpoint().at - since.at < 1000
+    expect_last_reply("", "error shutting-down\n")
+  })
+}

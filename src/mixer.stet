@@ -1,0 +1,97 @@
+// One mix: its tracks, and how far it has got. Nothing here waits or uses a port.
+import ./refusal { Refusal }
+import ./track { Track }
+import ./units { Frame, FrameCount, Position }
+
+pub const max_tracks = 32
+
+pub type Mixer {
+  pub readonly mixed: Position = 0,  // All that comes before this has been returned.
+  last_end: Position = 0,            // The furthest position at which a track has ended.
+  open: List<Track> = [],
+}
+  // Nothing has been mixed that an open track has yet to cover.
+  claim every track in @open { @mixed <= track.covered }
+
+  // The output doesn't run past the last track's end.
+  claim if @open.is_empty() { @mixed <= @last_end }
+
+// A stretch of the output.
+pub data Block { position: Position, frames: List<Frame> }
+
+pub fn Mixer.new() -> Mixer { Mixer {} }
+
+fn Mixer.index_of(self, name: Str) -> Size {
+  @open.find_where(track => track.name == name) else fail Refusal.no_such_track
+}
+
+fn Mixer.check_not_late(self, position: Position) {
+  if position < @mixed { fail Refusal.late(@mixed) }
+}
+
+// ## Tracks
+
+pub fn Mixer.open_track(edit self, name: Str, start: Position) {
+  claim if fails { identical(self, old self) }
+
+  if @open.any(track => track.name == name) { fail Refusal.name_taken }
+  @check_not_late(start)
+  if @open.size >= max_tracks { fail Refusal.too_many_tracks }
+  @open.push(Track.new(name, start))
+}
+
+pub fn Mixer.add_silence(edit self, name: Str, position: Position, length: FrameCount) {
+  claim if fails { identical(self, old self) }
+
+  index = @index_of(name)
+  @open[index].add_silence(position, length)
+}
+
+// The caller says where the track ends, so that a block that was refused can't go unnoticed.
+pub fn Mixer.end_track(edit self, name: Str, position: Position) {
+  claim if succeeds { @last_end == max(old @last_end, position) } else { identical(self, old self) }
+
+  index = @index_of(name)
+  @open[index].check_in_order(position)
+  _ = @open.remove(index)
+  @last_end = max(@last_end, position)
+}
+
+// Returns the length of the whole output, once every track has ended.
+pub fn Mixer.final_length(self) -> Position {
+  if @open.first() is some(track) { fail Refusal.still_open(track.name) }
+  @last_end
+}
+
+// ## Mixing
+
+// The position up to which everything is known.
+fn Mixer.ready(self) -> Position { @open.min_by(track => track.covered)?.covered else @last_end }
+
+// Mixes the next stretch, or returns none if it isn't known yet.
+pub fn Mixer.mix_next(edit self, max_frames: Size) -> Block? {
+  require max_frames > 0
+
+  // Each block starts where the one before it ended.
+  claim if result is some(block) {
+    block.position == old @mixed and @mixed == block.position + block.frames.size
+  } else {
+    @mixed == old @mixed
+  }
+
+  claim if result is some(block) { 1 <= block.frames.size <= max_frames }
+
+  // The mix only stops for a track that it needs, or exactly at the last track's end.
+  claim (result is none)
+    == if @open.is_empty() {
+      old @mixed == @last_end
+    } else {
+      any track in @open { track.covered == old @mixed }
+    }
+
+  start = @mixed
+  end: Position = min(@ready(), start + max_frames)
+  if end == start { return none }
+  @mixed = end
+  Block { position: start, frames: List.filled(end - start, Frame {}) }
+}

@@ -1,0 +1,11 @@
+import ./units { Position }
+
+// Why a well-formed command wasn't carried out.
+pub type Refusal =
+  | no_such_track
+  | name_taken
+  | too_many_tracks
+  | late(mixed: Position)             // The position has already been mixed.
+  | out_of_order(expected: Position)  // The position isn't where the track has got to.
+  | too_long                          // The track would pass `max_position`.
+  | still_open(name: Text)

@@ -1,0 +1,68 @@
+// Handles one connection, which is one mix. Each command is answered by the audio that it made
+// ready, and then by one line.
+import net
+import tasks
+import server/listener { EndReason }
+import ./mixer { Mixer }
+import ./protocol { Command }
+import ./refusal { Refusal }
+
+const max_output_frames = 8192  // in one block
+
+pub const options: listener.Options = listener.Options {
+  idle_timeout: 10m,  // A caller may be waiting for its speech to be synthesized.
+  read_timeout: 60s,
+  shutdown_timeout: 4s,
+  files_per_connection: 0,
+}
+
+pub fn handle_connection(edit connection: listener.Connection) {
+  var mixer = Mixer.new()
+  loop {
+    connection.mark_idle()
+    line = connection.read_line(protocol.max_line_size)
+
+    // After a bad line, there's no telling where the next command starts.
+    command = protocol.parse_command(line) else return connection.send("error bad-command\n")
+    reply = run_command(edit mixer, command) catch Refusal(refusal) {
+      connection.send(protocol.refusal_line(refusal))
+      continue
+    }
+
+    send_ready_audio(edit connection, edit mixer)
+    connection.send(reply)
+    if command is :finish { return }
+  }
+}
+
+fn run_command(edit mixer: Mixer, command: Command) -> Text {
+  match command {
+    :open(name, start) => mixer.open_track(name, start)
+    :silence(name, position, length) => mixer.add_silence(name, position, length)
+    :end(name, position) => mixer.end_track(name, position)
+    :finish => return "done {mixer.final_length()}\n"
+  }
+
+  "ok\n"
+}
+
+// One line can declare days of silence, so this holds a block at a time and lets other mixes run.
+fn send_ready_audio(edit connection: listener.Connection, edit mixer: Mixer) {
+  while mixer.mix_next(max_output_frames) is some(block) {
+    connection.send(protocol.encode_block(block))
+    if not tasks.yield_now() { fail EndReason.aborted }
+  }
+}
+
+// The listener calls this whenever a connection ends, unless handle_connection returned normally.
+pub fn send_goodbye(socket: net.Conn, reason: EndReason) {
+  line = match reason {
+    :full => "error full\n"
+    :idle => "error idle\n"
+    :draining => "error shutting-down\n"
+    :too_long => "error bad-command\n"
+    :stopped(_) | :closed | :aborted => return
+  }
+
+  _ = Net.write(socket, line)
+}

@@ -1,0 +1,11 @@
+// The quantities that audio is measured in.
+
+pub const max_position = 1_000_000_000_000  // about 240 days at 48 kHz
+
+// A number of frames from the start of the mix.
+pub type Position = Int where 0 <= it <= max_position
+
+pub type FrameCount = Int where 0 <= it <= max_position
+
+// The samples that play at one position.
+pub data Frame { left: i16 = 0, right: i16 = 0 }
