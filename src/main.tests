@@ -32,6 +32,18 @@ fn send_on(connection: Str, bytes: [u8]) -> Text {
 
 fn send(bytes: [u8]) -> Text { send_on("caller", bytes) }
 
+// A `samples` command with its payload.
+fn samples(name: Str, position: Int, values: [i16]) -> List<u8> {
+  var bytes = copy "samples {name} {position} {2 * values.size}\n".bytes
+  for value in values { bytes.put_le16(u16.wrap(value)) }
+  bytes
+}
+
+// Sends commands that should each be accepted, and release no audio.
+fn set_up(lines: [Str]) {
+  for line in lines { expect send("{line}\n") == "ok\n" }
+}
+
 fn expect_last_reply(bytes: [u8], expected: Str) {
   reply = write_bytes("caller", bytes, 1s)
   expect readable(reply.bytes()) == expected
@@ -42,32 +54,32 @@ fn expect_last_reply(bytes: [u8], expected: Str) {
 
 test "a stretch is returned once every open track has covered it" with scenarios {
   with_server(() => {
-    expect send("open a 0\nopen b 0\nsilence a 0 3\n") == "ok\nok\nok\n"
-    expect send("silence b 0 2\n") == "audio 0 8 (0,0) (0,0)\nok\n"
-    expect send("silence b 2 2\n") == "audio 2 4 (0,0)\nok\n"
+    expect send("open a mono 0\nopen b mono 0\nsilence a 0 3\n") == "ok\nok\nok\n"
+    expect send("silence b 0 2\n") == "audio 0 8 0 (0,0) (0,0)\nok\n"
+    expect send("silence b 2 2\n") == "audio 2 4 0 (0,0)\nok\n"
     expect send("end b 4\n") == "ok\n"
     expect send("finish\n") == "error still-open a\n"
-    expect send("end a 3\n") == "audio 3 4 (0,0)\nok\n"
-    expect_last_reply("finish\n", "done 4\n")
+    expect send("end a 3\n") == "audio 3 4 0 (0,0)\nok\n"
+    expect_last_reply("finish\n", "done 4 0\n")
   })
 }
 
 test "a mix with no tracks is empty" with scenarios {
-  with_server(() => expect_last_reply("finish\n", "done 0\n"))
+  with_server(() => expect_last_reply("finish\n", "done 0 0\n"))
 }
 
 test "a track can join at any position that hasn't been mixed" with scenarios {
   with_server(() => {
-    expect send("open a 1\n") == "audio 0 4 (0,0)\nok\n"
-    expect send("open b 0\n") == "error late 1\n"
-    expect send("open a 1\n") == "error name-taken\n"
-    expect send("end a 1\nopen a 2\n") == "ok\naudio 1 4 (0,0)\nok\n"
+    expect send("open a mono 1\n") == "audio 0 4 0 (0,0)\nok\n"
+    expect send("open b mono 0\n") == "error late 1\n"
+    expect send("open a mono 1\n") == "error name-taken\n"
+    expect send("end a 1\nopen a mono 2\n") == "ok\naudio 1 4 0 (0,0)\nok\n"
   })
 }
 
 test "a gap, an overlap and a misplaced end are refused" with scenarios {
   with_server(() => {
-    expect send("open a 0\nopen b 5\n") == "ok\nok\n"
+    expect send("open a mono 0\nopen b mono 5\n") == "ok\nok\n"
     for line in ["silence b 6 1\n", "silence b 4 2\n", "end b 4\n", "end b 6\n"] {
       expect send(line) == "error out-of-order 5\n"
     }
@@ -80,23 +92,93 @@ test "a gap, an overlap and a misplaced end are refused" with scenarios {
 
 test "a mix has room for 32 tracks" with scenarios {
   with_server(() => {
-    for i in 0..32 { expect send("open t{i} 0\n") == "ok\n" }
-    expect send("open extra 0\n") == "error too-many-tracks\n"
-    expect send("end t0 0\nopen extra 0\n") == "ok\nok\n"
+    for i in 0..32 { expect send("open t{i} mono 0\n") == "ok\n" }
+    expect send("open extra mono 0\n") == "error too-many-tracks\n"
+    expect send("end t0 0\nopen extra mono 0\n") == "ok\nok\n"
+  })
+}
+
+// ## Samples
+
+test "mono and stereo tracks are summed position by position" with scenarios {
+  with_server(() => {
+    set_up(["open a mono 0", "open b stereo 1"])
+    expect send(samples("b", 1, [10, -20, 30, -40, 50, -60])) == "ok\n"
+    expect send(samples("a", 0, [1, 2])) == "audio 0 8 0 (1,1) (12,-18)\nok\n"
+    set_up(["end b 4"])
+    expect send(samples("a", 2, [3])) == "audio 2 4 0 (33,-37)\nok\n"
+    expect send("end a 3\n") == "audio 3 4 0 (50,-60)\nok\n"
+    expect_last_reply("finish\n", "done 4 0\n")
+  })
+}
+
+test "silence between two blocks keeps them apart" with scenarios {
+  with_server(() => {
+    set_up(["open a mono 0", "open b mono 0"])
+    expect send(concat([samples("a", 0, [7]), "silence a 1 2\n", samples("a", 3, [9])]))
+      == "ok\nok\nok\n"
+    expect send("end b 0\n") == "audio 0 16 0 (7,7) (0,0) (0,0) (9,9)\nok\n"
+  })
+}
+
+test "overloud sums are clamped and counted, and those that just fit aren't" with scenarios {
+  with_server(() => {
+    set_up(["open a mono 0", "open b stereo 0"])
+    expect send(samples("a", 0, [32767, -32768, 30000])) == "ok\n"
+    expect send(samples("b", 0, [0, 1, -1, 0])) == "audio 0 8 2 (32767,32767) (-32768,-32768)\nok\n"
+    expect send(samples("b", 2, [30000, 30000])) == "audio 2 4 2 (32767,32767)\nok\n"
+    set_up(["end a 3", "end b 3"])
+    expect_last_reply("finish\n", "done 3 4\n")
+  })
+}
+
+test "a refused block's bytes aren't taken for commands" with scenarios {
+  with_server(() => {
+    set_up(["open a stereo 0"])
+    expect send("samples b 0 8\nend a 0\n") == "error no-such-track\n"
+    expect send("samples a 1 8\nend a 0\n") == "error out-of-order 0\n"
+    expect send("samples a 0 10\nend a 0\n\n\n") == "error partial-frame\n"
+    expect send(samples("a", 0, [1, 2])) == "audio 0 4 0 (1,2)\nok\n"
+  })
+}
+
+test "a block may arrive a byte at a time" with scenarios {
+  with_server(() => {
+    set_up(["open a mono 0"])
+    expect samples("a", 0, [-2, 10]).map(byte => send([byte])).join("")
+      == "audio 0 8 0 (-2,-2) (10,10)\nok\n"
+  })
+}
+
+test "an ended track keeps its place until it has been mixed" with scenarios {
+  with_server(() => {
+    set_up(["open slow mono 0"])
+    for _ in 0..31 { set_up(["open clip mono 1", "end clip 1"]) }
+    expect send("open clip mono 1\n") == "error too-many-tracks\n"
+    expect send("silence slow 0 1\nopen clip mono 1\n") == "audio 0 4 0 (0,0)\nok\nok\n"
   })
 }
 
 // ## Connections
 
 test "a bad line closes the connection" with scenarios {
-  line =
-    each("", "play", "open a", "open a! 0", "open a -1", "end a 1000000000001", "x".repeat(300))
+  line = each(
+    "",
+    "play",
+    "open a",
+    "open a quad 0",
+    "samples a 0 262145",
+    "open a! mono 0",
+    "open a mono -1",
+    "end a 1000000000001",
+    "x".repeat(300),
+  )
   with_server(() => expect_last_reply("{line}\nfinish\n", "error bad-command\n"))
 }
 
 test "a caller may pause for minutes, but not forever" with scenarios {
   with_server(() => {
-    expect send("open a 0\n") == "ok\n"
+    expect send("open a mono 0\n") == "ok\n"
     wait(9m)
     expect send("end a 0\n") == "ok\n"
     wait(11m)
@@ -106,7 +188,7 @@ test "a caller may pause for minutes, but not forever" with scenarios {
 
 test "a shutdown tells an idle caller, and doesn't wait for it" with scenarios {
   with_server(() => {
-    expect send("open a 0\n") == "ok\n"
+    expect send("open a mono 0\n") == "ok\n"
     since = checkpoint()
     send_sigterm()
     expect since.exit_codes() == [0]

@@ -1,23 +1,23 @@
 // One mix: its tracks, and how far it has got. Nothing here waits or uses a port.
+import ./output { Block }
 import ./refusal { Refusal }
-import ./track { Track }
-import ./units { Frame, FrameCount, Position }
+import ./track { Channels, Track }
+import ./units { Frame, FrameCount, Position, Sum }
 
-pub const max_tracks = 32
+pub const max_tracks = 32  // counting those that have ended, until they've been mixed
 
 pub type Mixer {
   pub readonly mixed: Position = 0,  // All that comes before this has been returned.
+  pub readonly clamped: Size = 0,    // How many samples of the output have been clamped.
   last_end: Position = 0,            // The furthest position at which a track has ended.
   open: List<Track> = [],
+  ended: List<Track> = [],  // Those that end after `mixed`, and so have more to play.
 }
   // Nothing has been mixed that an open track has yet to cover.
   claim every track in @open { @mixed <= track.covered }
 
   // The output doesn't run past the last track's end.
   claim if @open.is_empty() { @mixed <= @last_end }
-
-// A stretch of the output.
-pub data Block { position: Position, frames: List<Frame> }
 
 pub fn Mixer.new() -> Mixer { Mixer {} }
 
@@ -31,13 +31,15 @@ fn Mixer.check_not_late(self, position: Position) {
 
 // ## Tracks
 
-pub fn Mixer.open_track(edit self, name: Str, start: Position) {
+pub fn Mixer.channels_of(self, name: Str) -> Channels { @open[@index_of(name)].channels }
+
+pub fn Mixer.open_track(edit self, name: Str, channels: Channels, start: Position) {
   claim if fails { identical(self, old self) }
 
   if @open.any(track => track.name == name) { fail Refusal.name_taken }
   @check_not_late(start)
-  if @open.size >= max_tracks { fail Refusal.too_many_tracks }
-  @open.push(Track.new(name, start))
+  if @open.size + @ended.size >= max_tracks { fail Refusal.too_many_tracks }
+  @open.push(Track.new(name, channels, start))
 }
 
 pub fn Mixer.add_silence(edit self, name: Str, position: Position, length: FrameCount) {
@@ -47,13 +49,21 @@ pub fn Mixer.add_silence(edit self, name: Str, position: Position, length: Frame
   @open[index].add_silence(position, length)
 }
 
+pub fn Mixer.add_frames(edit self, name: Str, position: Position, frames: [Frame]) {
+  claim if fails { identical(self, old self) }
+
+  index = @index_of(name)
+  @open[index].add_frames(position, frames)
+}
+
 // The caller says where the track ends, so that a block that was refused can't go unnoticed.
 pub fn Mixer.end_track(edit self, name: Str, position: Position) {
   claim if succeeds { @last_end == max(old @last_end, position) } else { identical(self, old self) }
 
   index = @index_of(name)
   @open[index].check_in_order(position)
-  _ = @open.remove(index)
+  track = @open.remove(index)
+  if position > @mixed { @ended.push(track) }
   @last_end = max(@last_end, position)
 }
 
@@ -80,6 +90,7 @@ pub fn Mixer.mix_next(edit self, max_frames: Size) -> Block? {
   }
 
   claim if result is some(block) { 1 <= block.frames.size <= max_frames }
+  claim @clamped == old @clamped + (result?.clamped else 0)
 
   // The mix only stops for a track that it needs, or exactly at the last track's end.
   claim (result is none)
@@ -92,6 +103,14 @@ pub fn Mixer.mix_next(edit self, max_frames: Size) -> Block? {
   start = @mixed
   end: Position = min(@ready(), start + max_frames)
   if end == start { return none }
+
+  var sums = List.filled(end - start, Sum {})
+  for edit track in @open { track.play(start, edit sums) }
+  for edit track in @ended { track.play(start, edit sums) }
+  @ended.retain(track => track.covered > end)
+
+  block = Block.new(start, sums)
   @mixed = end
-  Block { position: start, frames: List.filled(end - start, Frame {}) }
+  @clamped += block.clamped
+  block
 }

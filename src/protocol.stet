@@ -1,15 +1,20 @@
 // The text and bytes that are sent each way. README.md describes them.
-import ./mixer { Block }
+import ./output { Block }
 import ./refusal { Refusal }
-import ./units { FrameCount, Position }
+import ./track { Channels }
+import ./units { Frame, FrameCount, Position }
 
 pub const max_line_size = 256
+pub const max_payload_size = 256 << 10
 
 const max_name_size = 64
 const name_characters = ascii_set_where(c => c is 'a'..='z' | 'A'..='Z' | '0'..='9' | '-' | '_')
 
+pub type PayloadSize = Int where 0 <= it <= max_payload_size
+
 pub type Command =
-  | open(name: Text, start: Position)
+  | open(name: Text, channels: Channels, start: Position)
+  | samples(name: Text, position: Position, size: PayloadSize)
   | silence(name: Text, position: Position, length: FrameCount)
   | end(name: Text, position: Position)
   | finish
@@ -18,13 +23,21 @@ pub type Command =
 
 pub fn parse_command(line: [u8]) -> Command? {
   match (try line.utf8()).words().list() {
-    ["open", name, start] => :open(try parse_name(name), try parse_position(start))
+    ["open", name, channels, start] =>
+      :open(try parse_name(name), try Channels.from_name(channels), try parse_position(start))
+    ["samples", name, position, size] =>
+      :samples(try parse_name(name), try parse_position(position), try parse_size(size))
     ["silence", name, position, length] =>
       :silence(try parse_name(name), try parse_position(position), try parse_length(length))
     ["end", name, position] => :end(try parse_name(name), try parse_position(position))
     ["finish"] => :finish
     else => none
   }
+}
+
+// The number of bytes that follow the command's line.
+pub fn Command.payload_size(self) -> PayloadSize {
+  if self is :samples(_, _, size) { size } else { 0 }
 }
 
 fn parse_name(word: Str) -> Text? {
@@ -36,6 +49,22 @@ fn parse_position(word: Str) -> Position? { Position.of(try word.parse_digits(10
 
 fn parse_length(word: Str) -> FrameCount? { FrameCount.of(try word.parse_digits(10)) }
 
+fn parse_size(word: Str) -> PayloadSize? { PayloadSize.of(try word.parse_digits(10)) }
+
+// A mono sample is heard on both sides.
+pub fn decode_frames(payload: [u8], channels: Channels) -> List<Frame> {
+  frame_size = match channels {
+    :mono => 2
+    :stereo => 4
+  }
+
+  if payload.size % frame_size != 0 { fail Refusal.partial_frame }
+  List.filled_by(payload.size / frame_size, i => Frame {
+    left: i16.wrap(payload.load_le16(i * frame_size)),
+    right: i16.wrap(payload.load_le16((i + 1) * frame_size - 2)),
+  })
+}
+
 // ## Replies
 
 pub fn refusal_line(refusal: Refusal) -> Text {
@@ -46,12 +75,13 @@ pub fn refusal_line(refusal: Refusal) -> Text {
     :late(mixed) => "error late {mixed}\n"
     :out_of_order(expected) => "error out-of-order {expected}\n"
     :too_long => "error too-long\n"
+    :partial_frame => "error partial-frame\n"
     :still_open(name) => "error still-open {name}\n"
   }
 }
 
 pub fn encode_block(block: Block) -> List<u8> {
-  var bytes = copy "audio {block.position} {4 * block.frames.size}\n".bytes
+  var bytes = copy "audio {block.position} {4 * block.frames.size} {block.clamped}\n".bytes
   for frame in block.frames {
     bytes.put_le16(u16.wrap(frame.left))  // two's complement
     bytes.put_le16(u16.wrap(frame.right))

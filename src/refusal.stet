@@ -8,4 +8,5 @@ pub type Refusal =
   | late(mixed: Position)             // The position has already been mixed.
   | out_of_order(expected: Position)  // The position isn't where the track has got to.
   | too_long                          // The track would pass `max_position`.
+  | partial_frame
   | still_open(name: Text)

@@ -24,7 +24,8 @@ pub fn handle_connection(edit connection: listener.Connection) {
 
     // After a bad line, there's no telling where the next command starts.
     command = protocol.parse_command(line) else return connection.send("error bad-command\n")
-    reply = run_command(edit mixer, command) catch Refusal(refusal) {
+    payload = connection.read_exact(command.payload_size())
+    reply = run_command(edit mixer, command, payload) catch Refusal(refusal) {
       connection.send(protocol.refusal_line(refusal))
       continue
     }
@@ -35,12 +36,14 @@ pub fn handle_connection(edit connection: listener.Connection) {
   }
 }
 
-fn run_command(edit mixer: Mixer, command: Command) -> Text {
+fn run_command(edit mixer: Mixer, command: Command, payload: [u8]) -> Text {
   match command {
-    :open(name, start) => mixer.open_track(name, start)
+    :open(name, channels, start) => mixer.open_track(name, channels, start)
+    :samples(name, position, _) =>
+      mixer.add_frames(name, position, protocol.decode_frames(payload, mixer.channels_of(name)))
     :silence(name, position, length) => mixer.add_silence(name, position, length)
     :end(name, position) => mixer.end_track(name, position)
-    :finish => return "done {mixer.final_length()}\n"
+    :finish => return "done {mixer.final_length()} {mixer.clamped}\n"
   }
 
   "ok\n"

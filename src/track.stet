@@ -1,14 +1,31 @@
-// One track of a mix.
+// One track of a mix: what it has supplied that hasn't been played yet.
 import ./refusal { Refusal }
-import ./units { FrameCount, Position, max_position }
+import ./units { Frame, FrameCount, Position, Sum, max_position }
+
+pub type Channels = mono | stereo
 
 pub type Track {
   pub readonly name: Text,
+  pub readonly channels: Channels,
   pub readonly covered: Position,  // All that comes before this is known.
+
+  // The frames from `frames_start` on. The track is silent on both sides of them, so a long
+  // silence takes no memory.
+  frames: Deque<Frame> = Deque(),
+  frames_start: Position = 0,
 }
+  claim @frames_start + @frames.size <= @covered
 
 // A track is silent before its `start`.
-pub fn Track.new(name: Str, start: Position) -> Track { Track { name, covered: start } }
+pub fn Track.new(name: Str, channels: Channels, start: Position) -> Track {
+  Track { name, channels, covered: start }
+}
+
+fn Track.frame_at(self, position: Position) -> Frame {
+  @frames.get(position - @frames_start) else Frame {}
+}
+
+// ## Supplying
 
 pub fn Track.check_in_order(self, position: Position) {
   if position != @covered { fail Refusal.out_of_order(@covered) }
@@ -25,4 +42,47 @@ pub fn Track.add_silence(edit self, position: Position, length: FrameCount) {
   claim if succeeds { @covered == position + length } else { identical(self, old self) }
 
   @covered = @end_of_next(position, length)
+}
+
+pub fn Track.add_frames(edit self, position: Position, frames: [Frame]) {
+  claim succeeds == (position == old @covered and position + frames.size <= max_position)
+  claim if succeeds { @covered == position + frames.size } else { identical(self, old self) }
+
+  // Each frame is kept at its own position, and those that came earlier stay at theirs.
+  claim if succeeds {
+    every i, frame in frames { @frame_at(position + i) == frame }
+  }
+
+  claim every earlier in 0..position { @frame_at(earlier) == (old self).frame_at(earlier) }
+
+  @covered = @end_of_next(position, frames.size)
+  if @frames.is_empty() { @frames_start = position }
+  while @frames_start + @frames.size < position { @frames.push_back(Frame {}) }
+  for frame in frames { @frames.push_back(frame) }
+}
+
+// ## Playing
+
+// Adds the stretch that begins at `start` to `sums`, and forgets it.
+pub fn Track.play(edit self, start: Position, edit sums: [Sum]) {
+  require start + sums.size <= max_position
+  claim @covered == old @covered
+
+  for i in 0..sums.size {
+    frame = @frame_at(start + i)
+    sums[i].left += frame.left
+    sums[i].right += frame.right
+  }
+
+  @forget_before(start + sums.size)
+}
+
+fn Track.forget_before(edit self, position: Position) {
+  claim @covered == old @covered
+  claim every later in position..max_position { @frame_at(later) == (old self).frame_at(later) }
+
+  while @frames_start < position and not @frames.is_empty() {
+    @frames.pop_front()
+    @frames_start += 1
+  }
 }

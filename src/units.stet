@@ -9,3 +9,6 @@ pub type FrameCount = Int where 0 <= it <= max_position
 
 // The samples that play at one position.
 pub data Frame { left: i16 = 0, right: i16 = 0 }
+
+// A frame that's still being mixed, and so may not fit in 16 bits.
+pub data Sum { left: Int = 0, right: Int = 0 }

@@ -14,7 +14,7 @@ fn main() {
 
   caller = net.connect("127.0.0.1", port)
   caller.add("finish\n".bytes)
-  if (caller.next() else []) != "done 0\n" { panic("an empty mix didn't finish") }
+  if (caller.next() else []) != "done 0 0\n" { panic("an empty mix didn't finish") }
 
   // On Windows, :term is a kill.
   stopped = exec.stop(server, :term, 10s)
