@@ -159,6 +159,33 @@ test "an ended track keeps its place until it has been mixed" with scenarios {
   })
 }
 
+// ## Waiting
+
+test "a track that runs too far ahead waits until the position that it's told" with scenarios {
+  with_server(() => {
+    set_up(["open fast mono 0", "open slow mono 0", "silence fast 0 262143"])
+    expect send(samples("fast", 262143, [1])) == "ok\n"
+    block = samples("fast", 262144, [2, 3])
+    expect send(block) == "wait 2\n"
+
+    // A caller that didn't stop for the reply loses nothing.
+    expect send(samples("fast", 262146, [4])) == "error out-of-order 262144\n"
+    expect send("end fast 262147\n") == "error out-of-order 262144\n"
+
+    expect send("silence slow 0 1\n") == "audio 0 4 0 (0,0)\nok\n"
+    expect send(block) == "wait 2\n"
+    expect send("silence slow 1 1\n") == "audio 1 4 0 (0,0)\nok\n"
+    expect send(block) == "ok\n"
+  })
+}
+
+test "silence can be declared any distance ahead, but what follows it waits" with scenarios {
+  with_server(() => {
+    set_up(["open host mono 0", "open outro mono 0", "silence outro 0 100000000"])
+    expect send(samples("outro", 100_000_000, [1])) == "wait 99737857\n"
+  })
+}
+
 // ## Connections
 
 test "a bad line closes the connection" with scenarios {

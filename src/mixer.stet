@@ -2,7 +2,7 @@
 import ./output { Block }
 import ./refusal { Refusal }
 import ./track { Channels, Track }
-import ./units { Frame, FrameCount, Position, Sum }
+import ./units { Frame, FrameCount, Position, Sum, max_lead, max_position }
 
 pub const max_tracks = 32  // counting those that have ended, until they've been mixed
 
@@ -18,6 +18,10 @@ pub type Mixer {
 
   // The output doesn't run past the last track's end.
   claim if @open.is_empty() { @mixed <= @last_end }
+
+  // No track holds more than `max_lead` frames.
+  claim every track in @open { track.holds_only(@mixed, @mixed + max_lead) }
+  claim every track in @ended { track.holds_only(@mixed, @mixed + max_lead) }
 
 pub fn Mixer.new() -> Mixer { Mixer {} }
 
@@ -50,9 +54,16 @@ pub fn Mixer.add_silence(edit self, name: Str, position: Position, length: Frame
 }
 
 pub fn Mixer.add_frames(edit self, name: Str, position: Position, frames: [Frame]) {
+  proved require frames.size <= max_lead
   claim if fails { identical(self, old self) }
+  claim if succeeds { position + frames.size <= @mixed + max_lead }
+
+  // The track that the mix needs is never told to wait, so the tracks can't all be waiting.
+  claim if position == @mixed { never fails :wait(_) }
 
   index = @index_of(name)
+  end = @open[index].end_of_next(position, frames.size)
+  if end > @mixed + max_lead { fail Refusal.wait(until: end - max_lead) }
   @open[index].add_frames(position, frames)
 }
 
@@ -105,12 +116,21 @@ pub fn Mixer.mix_next(edit self, max_frames: Size) -> Block? {
   if end == start { return none }
 
   var sums = List.filled(end - start, Sum {})
-  for edit track in @open { track.play(start, edit sums) }
-  for edit track in @ended { track.play(start, edit sums) }
+  play_all(edit @open, start, edit sums)
+  play_all(edit @ended, start, edit sums)
   @ended.retain(track => track.covered > end)
 
   block = Block.new(start, sums)
   @mixed = end
   @clamped += block.clamped
   block
+}
+
+fn play_all(edit tracks: [Track], start: Position, edit sums: [Sum]) {
+  require start + sums.size <= max_position
+  proved require every track in tracks { track.holds_only(start, start + max_lead) }
+  claim every i, track in tracks { track.covered == (old tracks)[i].covered }
+  claim every track in tracks { track.holds_only(start + sums.size, start + max_lead) }
+
+  for edit track in tracks { track.play(start, edit sums) }
 }

@@ -69,6 +69,7 @@ pub fn decode_frames(payload: [u8], channels: Channels) -> List<Frame> {
 
 pub fn refusal_line(refusal: Refusal) -> Text {
   match refusal {
+    :wait(until) => "wait {until}\n"
     :no_such_track => "error no-such-track\n"
     :name_taken => "error name-taken\n"
     :too_many_tracks => "error too-many-tracks\n"

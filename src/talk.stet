@@ -37,6 +37,8 @@ pub fn handle_connection(edit connection: listener.Connection) {
 }
 
 fn run_command(edit mixer: Mixer, command: Command, payload: [u8]) -> Text {
+  proved require payload.size <= protocol.max_payload_size
+
   match command {
     :open(name, channels, start) => mixer.open_track(name, channels, start)
     :samples(name, position, _) =>

@@ -1,6 +1,6 @@
 // One track of a mix: what it has supplied that hasn't been played yet.
 import ./refusal { Refusal }
-import ./units { Frame, FrameCount, Position, Sum, max_position }
+import ./units { Frame, FrameCount, Position, Sum, max_lead, max_position }
 
 pub type Channels = mono | stereo
 
@@ -25,6 +25,11 @@ fn Track.frame_at(self, position: Position) -> Frame {
   @frames.get(position - @frames_start) else Frame {}
 }
 
+// Whether all the frames that are in memory lie between two positions.
+pub spec fn Track.holds_only(self, from: Int, to: Int) -> Bool {
+  @frames.is_empty() or (from <= @frames_start and @frames_start + @frames.size <= to)
+}
+
 // ## Supplying
 
 pub fn Track.check_in_order(self, position: Position) {
@@ -32,7 +37,7 @@ pub fn Track.check_in_order(self, position: Position) {
 }
 
 // Returns where a stretch would end, if it's the one that the track needs next.
-fn Track.end_of_next(self, position: Position, length: Size) -> Position {
+pub fn Track.end_of_next(self, position: Position, length: Size) -> Position {
   @check_in_order(position)
   Position.of(position + length) else fail Refusal.too_long
 }
@@ -67,6 +72,9 @@ pub fn Track.add_frames(edit self, position: Position, frames: [Frame]) {
 pub fn Track.play(edit self, start: Position, edit sums: [Sum]) {
   require start + sums.size <= max_position
   claim @covered == old @covered
+  claim if (old self).holds_only(start, start + max_lead) {
+    @holds_only(start + sums.size, start + max_lead)
+  }
 
   for i in 0..sums.size {
     frame = @frame_at(start + i)
