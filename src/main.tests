@@ -159,6 +159,39 @@ test "an ended track keeps its place until it has been mixed" with scenarios {
   })
 }
 
+// ## Instructions
+
+test "volumes and fades land on exact samples, across blocks" with scenarios {
+  with_server(() => {
+    set_up(["open a mono 0", "fade a 2 4 0", "volume a 1 2"])
+    expect send(samples("a", 0, [100; 4]))
+      == "audio 0 16 0 (100,100) (200,200) (200,200) (150,150)\nok\n"
+    expect send(samples("a", 4, [100; 3])) == "audio 4 12 0 (100,100) (50,50) (0,0)\nok\n"
+  })
+}
+
+test "an instruction applies to samples that are waiting, but not to those already mixed"
+    with scenarios {
+  with_server(() => {
+    set_up(["open a mono 0", "open b mono 0"])
+    expect send(samples("a", 0, [100, 100])) == "ok\n"
+    expect send("silence b 0 1\n") == "audio 0 4 0 (100,100)\nok\n"
+    expect send("fade a 0 5 0\n") == "error late 1\n"
+    set_up(["volume a 1 0.25"])
+    expect send("silence b 1 1\n") == "audio 1 4 0 (25,25)\nok\n"
+  })
+}
+
+test "only the final sum is rounded or clamped" with scenarios {
+  with_server(() => {
+    set_up(["open a mono 0", "open b mono 0", "volume a 0 0.5", "volume b 0 0.5"])
+    set_up(["volume a 3 4", "volume b 3 4"])
+    expect send(samples("a", 0, [1, 1, -1, 30000])) == "ok\n"
+    expect send(samples("b", 0, [1, 0, 0, -29000]))
+      == "audio 0 16 0 (1,1) (1,1) (-1,-1) (4000,4000)\nok\n"
+  })
+}
+
 // ## Waiting
 
 test "a track that runs too far ahead waits until the position that it's told" with scenarios {
@@ -195,6 +228,9 @@ test "a bad line closes the connection" with scenarios {
     "open a",
     "open a quad 0",
     "samples a 0 262145",
+    "volume a 0 4.000001",
+    "volume a 0 -0.5",
+    "fade a 0 1 0.0000001",
     "open a! mono 0",
     "open a mono -1",
     "end a 1000000000001",

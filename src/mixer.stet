@@ -1,4 +1,5 @@
 // One mix: its tracks, and how far it has got. Nothing here waits or uses a port.
+import ./envelope { Change }
 import ./output { Block }
 import ./refusal { Refusal }
 import ./track { Channels, Track }
@@ -84,6 +85,16 @@ pub fn Mixer.final_length(self) -> Position {
   @last_end
 }
 
+// ## Instructions
+
+pub fn Mixer.change_volume(edit self, name: Str, change: Change) {
+  claim if succeeds { change.position >= @mixed } else { identical(self, old self) }
+
+  index = @index_of(name)
+  @check_not_late(change.position)
+  @open[index].volume.schedule(change)
+}
+
 // ## Mixing
 
 // The position up to which everything is known.
@@ -120,7 +131,7 @@ pub fn Mixer.mix_next(edit self, max_frames: Size) -> Block? {
   play_all(edit @ended, start, edit sums)
   @ended.retain(track => track.covered > end)
 
-  block = Block.new(start, sums)
+  block = Block.new(start, sums.map(sum => sum.unscaled()))
   @mixed = end
   @clamped += block.clamped
   block

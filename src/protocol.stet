@@ -1,8 +1,9 @@
 // The text and bytes that are sent each way. README.md describes them.
+import ./envelope { Change }
 import ./output { Block }
 import ./refusal { Refusal }
 import ./track { Channels }
-import ./units { Frame, FrameCount, Position }
+import ./units { Frame, FrameCount, Level, Position }
 
 pub const max_line_size = 256
 pub const max_payload_size = 256 << 10
@@ -10,12 +11,15 @@ pub const max_payload_size = 256 << 10
 const max_name_size = 64
 const name_characters = ascii_set_where(c => c is 'a'..='z' | 'A'..='Z' | '0'..='9' | '-' | '_')
 
+type Millionths = Decimal(6)
+
 pub type PayloadSize = Int where 0 <= it <= max_payload_size
 
 pub type Command =
   | open(name: Text, channels: Channels, start: Position)
   | samples(name: Text, position: Position, size: PayloadSize)
   | silence(name: Text, position: Position, length: FrameCount)
+  | volume(name: Text, change: Change)
   | end(name: Text, position: Position)
   | finish
 
@@ -29,6 +33,12 @@ pub fn parse_command(line: [u8]) -> Command? {
       :samples(try parse_name(name), try parse_position(position), try parse_size(size))
     ["silence", name, position, length] =>
       :silence(try parse_name(name), try parse_position(position), try parse_length(length))
+    ["volume", name, position, level] =>
+      :volume(try parse_name(name), try parse_change(position, 0, try parse_volume(level)))
+    ["fade", name, position, length, level] => :volume(
+      try parse_name(name),
+      try parse_change(position, try parse_length(length), try parse_volume(level)),
+    )
     ["end", name, position] => :end(try parse_name(name), try parse_position(position))
     ["finish"] => :finish
     else => none
@@ -50,6 +60,12 @@ fn parse_position(word: Str) -> Position? { Position.of(try word.parse_digits(10
 fn parse_length(word: Str) -> FrameCount? { FrameCount.of(try word.parse_digits(10)) }
 
 fn parse_size(word: Str) -> PayloadSize? { PayloadSize.of(try word.parse_digits(10)) }
+
+fn parse_volume(word: Str) -> Level? { Level.of((try Millionths.read(word)).units) }
+
+fn parse_change(position: Str, length: FrameCount, target: Level) -> Change? {
+  Change { position: try parse_position(position), length, target }
+}
 
 // A mono sample is heard on both sides.
 pub fn decode_frames(payload: [u8], channels: Channels) -> List<Frame> {
@@ -73,6 +89,7 @@ pub fn refusal_line(refusal: Refusal) -> Text {
     :no_such_track => "error no-such-track\n"
     :name_taken => "error name-taken\n"
     :too_many_tracks => "error too-many-tracks\n"
+    :too_many_changes => "error too-many-changes\n"
     :late(mixed) => "error late {mixed}\n"
     :out_of_order(expected) => "error out-of-order {expected}\n"
     :too_long => "error too-long\n"

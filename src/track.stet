@@ -1,6 +1,7 @@
 // One track of a mix: what it has supplied that hasn't been played yet.
+import ./envelope { Envelope }
 import ./refusal { Refusal }
-import ./units { Frame, FrameCount, Position, Sum, max_lead, max_position }
+import ./units { Frame, FrameCount, Position, Sum, max_lead, max_position, unity }
 
 pub type Channels = mono | stereo
 
@@ -8,6 +9,7 @@ pub type Track {
   pub readonly name: Text,
   pub readonly channels: Channels,
   pub readonly covered: Position,  // All that comes before this is known.
+  pub volume: Envelope = Envelope.new(unity),
 
   // The frames from `frames_start` on. The track is silent on both sides of them, so a long
   // silence takes no memory.
@@ -68,7 +70,7 @@ pub fn Track.add_frames(edit self, position: Position, frames: [Frame]) {
 
 // ## Playing
 
-// Adds the stretch that begins at `start` to `sums`, and forgets it.
+// Adds the stretch that begins at `start` to `sums`, scaled by its levels, and forgets it.
 pub fn Track.play(edit self, start: Position, edit sums: [Sum]) {
   require start + sums.size <= max_position
   claim @covered == old @covered
@@ -78,8 +80,9 @@ pub fn Track.play(edit self, start: Position, edit sums: [Sum]) {
 
   for i in 0..sums.size {
     frame = @frame_at(start + i)
-    sums[i].left += frame.left
-    sums[i].right += frame.right
+    volume = @volume.advance_to(start + i)
+    sums[i].left += frame.left * volume
+    sums[i].right += frame.right * volume
   }
 
   @forget_before(start + sums.size)

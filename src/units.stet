@@ -13,5 +13,19 @@ pub type FrameCount = Int where 0 <= it <= max_position
 // The samples that play at one position.
 pub data Frame { left: i16 = 0, right: i16 = 0 }
 
+// Levels are in millionths, so this is the one that leaves a sample as it is.
+pub const unity = 1_000_000
+
+pub type Level = Int where 0 <= it <= 4 * unity
+
 // A frame that's still being mixed, and so may not fit in 16 bits.
 pub data Sum { left: Int = 0, right: Int = 0 }
+
+// Turns a sum of samples times levels back into samples. Halves round away from zero.
+pub fn Sum.unscaled(self) -> Sum { Sum { left: unscale(@left), right: unscale(@right) } }
+
+fn unscale(scaled: Int) -> Int {
+  claim 2 * (result * unity - scaled).abs() <= unity
+
+  (scaled + scaled.sign() * (unity / 2)) / unity
+}
