@@ -182,6 +182,15 @@ test "an instruction applies to samples that are waiting, but not to those alrea
   })
 }
 
+test "a pan turns down the far side, from an exact sample" with scenarios {
+  with_server(() => {
+    set_up(["open a stereo 0", "pan a 1 -1", "pan a 2 0.25", "volume a 3 0.5"])
+    expect send(samples("a", 0, [80, 40, 80, 40, 80, 40, 80, 40]))
+      == "audio 0 16 0 (80,40) (80,0) (60,40) (30,20)\nok\n"
+    expect send("pan a 3 0\n") == "error late 4\n"
+  })
+}
+
 test "only the final sum is rounded or clamped" with scenarios {
   with_server(() => {
     set_up(["open a mono 0", "open b mono 0", "volume a 0 0.5", "volume b 0 0.5"])
@@ -230,6 +239,7 @@ test "a bad line closes the connection" with scenarios {
     "samples a 0 262145",
     "volume a 0 4.000001",
     "volume a 0 -0.5",
+    "pan a 0 1.5",
     "fade a 0 1 0.0000001",
     "open a! mono 0",
     "open a mono -1",

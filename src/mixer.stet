@@ -95,6 +95,14 @@ pub fn Mixer.change_volume(edit self, name: Str, change: Change) {
   @open[index].volume.schedule(change)
 }
 
+pub fn Mixer.change_pan(edit self, name: Str, change: Change) {
+  claim if succeeds { change.position >= @mixed } else { identical(self, old self) }
+
+  index = @index_of(name)
+  @check_not_late(change.position)
+  @open[index].pan.schedule(change)
+}
+
 // ## Mixing
 
 // The position up to which everything is known.

@@ -3,7 +3,7 @@ import ./envelope { Change }
 import ./output { Block }
 import ./refusal { Refusal }
 import ./track { Channels }
-import ./units { Frame, FrameCount, Level, Position }
+import ./units { Frame, FrameCount, Level, Position, unity }
 
 pub const max_line_size = 256
 pub const max_payload_size = 256 << 10
@@ -20,6 +20,7 @@ pub type Command =
   | samples(name: Text, position: Position, size: PayloadSize)
   | silence(name: Text, position: Position, length: FrameCount)
   | volume(name: Text, change: Change)
+  | pan(name: Text, change: Change)
   | end(name: Text, position: Position)
   | finish
 
@@ -39,6 +40,8 @@ pub fn parse_command(line: [u8]) -> Command? {
       try parse_name(name),
       try parse_change(position, try parse_length(length), try parse_volume(level)),
     )
+    ["pan", name, position, side] =>
+      :pan(try parse_name(name), try parse_change(position, 0, try parse_pan(side)))
     ["end", name, position] => :end(try parse_name(name), try parse_position(position))
     ["finish"] => :finish
     else => none
@@ -61,7 +64,14 @@ fn parse_length(word: Str) -> FrameCount? { FrameCount.of(try word.parse_digits(
 
 fn parse_size(word: Str) -> PayloadSize? { PayloadSize.of(try word.parse_digits(10)) }
 
-fn parse_volume(word: Str) -> Level? { Level.of((try Millionths.read(word)).units) }
+fn parse_level(word: Str, low: Level, high: Level) -> Level? {
+  level = (try Millionths.read(word)).units
+  if low <= level <= high { level } else { none }
+}
+
+fn parse_volume(word: Str) -> Level? { parse_level(word, 0, 4 * unity) }
+
+fn parse_pan(word: Str) -> Level? { parse_level(word, -unity, unity) }
 
 fn parse_change(position: Str, length: FrameCount, target: Level) -> Change? {
   Change { position: try parse_position(position), length, target }

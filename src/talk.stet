@@ -45,6 +45,7 @@ fn run_command(edit mixer: Mixer, command: Command, payload: [u8]) -> Text {
       mixer.add_frames(name, position, protocol.decode_frames(payload, mixer.channels_of(name)))
     :silence(name, position, length) => mixer.add_silence(name, position, length)
     :volume(name, change) => mixer.change_volume(name, change)
+    :pan(name, change) => mixer.change_pan(name, change)
     :end(name, position) => mixer.end_track(name, position)
     :finish => return "done {mixer.final_length()} {mixer.clamped}\n"
   }

@@ -1,7 +1,7 @@
 // One track of a mix: what it has supplied that hasn't been played yet.
 import ./envelope { Envelope }
 import ./refusal { Refusal }
-import ./units { Frame, FrameCount, Position, Sum, max_lead, max_position, unity }
+import ./units { Frame, FrameCount, Level, Position, Sum, max_lead, max_position, unity }
 
 pub type Channels = mono | stereo
 
@@ -10,6 +10,7 @@ pub type Track {
   pub readonly channels: Channels,
   pub readonly covered: Position,  // All that comes before this is known.
   pub volume: Envelope = Envelope.new(unity),
+  pub pan: Envelope = Envelope.new(0),
 
   // The frames from `frames_start` on. The track is silent on both sides of them, so a long
   // silence takes no memory.
@@ -81,11 +82,17 @@ pub fn Track.play(edit self, start: Position, edit sums: [Sum]) {
   for i in 0..sums.size {
     frame = @frame_at(start + i)
     volume = @volume.advance_to(start + i)
-    sums[i].left += frame.left * volume
-    sums[i].right += frame.right * volume
+    (left_gain, right_gain) = side_gains(volume, @pan.advance_to(start + i))
+    sums[i].left += frame.left * left_gain
+    sums[i].right += frame.right * right_gain
   }
 
   @forget_before(start + sums.size)
+}
+
+// Panning turns the far side down and leaves the near one alone, so a centered track is unchanged.
+fn side_gains(volume: Level, pan: Level) -> (Int, Int) {
+  (volume * (unity - max(pan, 0)) / unity, volume * (unity + min(pan, 0)) / unity)
 }
 
 fn Track.forget_before(edit self, position: Position) {
