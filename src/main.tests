@@ -54,7 +54,7 @@ fn expect_last_reply(bytes: [u8], expected: Str) {
 
 test "a stretch is returned once every open track has covered it" with scenarios {
   with_server(() => {
-    expect send("open a mono 0\nopen b mono 0\nsilence a 0 3\n") == "ok\nok\nok\n"
+    expect send("open a effect mono 0\nopen b effect mono 0\nsilence a 0 3\n") == "ok\nok\nok\n"
     expect send("silence b 0 2\n") == "audio 0 8 0 (0,0) (0,0)\nok\n"
     expect send("silence b 2 2\n") == "audio 2 4 0 (0,0)\nok\n"
     expect send("end b 4\n") == "ok\n"
@@ -70,16 +70,16 @@ test "a mix with no tracks is empty" with scenarios {
 
 test "a track can join at any position that hasn't been mixed" with scenarios {
   with_server(() => {
-    expect send("open a mono 1\n") == "audio 0 4 0 (0,0)\nok\n"
-    expect send("open b mono 0\n") == "error late 1\n"
-    expect send("open a mono 1\n") == "error name-taken\n"
-    expect send("end a 1\nopen a mono 2\n") == "ok\naudio 1 4 0 (0,0)\nok\n"
+    expect send("open a effect mono 1\n") == "audio 0 4 0 (0,0)\nok\n"
+    expect send("open b effect mono 0\n") == "error late 1\n"
+    expect send("open a effect mono 1\n") == "error name-taken\n"
+    expect send("end a 1\nopen a effect mono 2\n") == "ok\naudio 1 4 0 (0,0)\nok\n"
   })
 }
 
 test "a gap, an overlap and a misplaced end are refused" with scenarios {
   with_server(() => {
-    expect send("open a mono 0\nopen b mono 5\n") == "ok\nok\n"
+    expect send("open a effect mono 0\nopen b effect mono 5\n") == "ok\nok\n"
     for line in ["silence b 6 1\n", "silence b 4 2\n", "end b 4\n", "end b 6\n"] {
       expect send(line) == "error out-of-order 5\n"
     }
@@ -92,9 +92,9 @@ test "a gap, an overlap and a misplaced end are refused" with scenarios {
 
 test "a mix has room for 32 tracks" with scenarios {
   with_server(() => {
-    for i in 0..32 { expect send("open t{i} mono 0\n") == "ok\n" }
-    expect send("open extra mono 0\n") == "error too-many-tracks\n"
-    expect send("end t0 0\nopen extra mono 0\n") == "ok\nok\n"
+    for i in 0..32 { expect send("open t{i} effect mono 0\n") == "ok\n" }
+    expect send("open extra effect mono 0\n") == "error too-many-tracks\n"
+    expect send("end t0 0\nopen extra effect mono 0\n") == "ok\nok\n"
   })
 }
 
@@ -102,7 +102,7 @@ test "a mix has room for 32 tracks" with scenarios {
 
 test "mono and stereo tracks are summed position by position" with scenarios {
   with_server(() => {
-    set_up(["open a mono 0", "open b stereo 1"])
+    set_up(["open a effect mono 0", "open b effect stereo 1"])
     expect send(samples("b", 1, [10, -20, 30, -40, 50, -60])) == "ok\n"
     expect send(samples("a", 0, [1, 2])) == "audio 0 8 0 (1,1) (12,-18)\nok\n"
     set_up(["end b 4"])
@@ -114,7 +114,7 @@ test "mono and stereo tracks are summed position by position" with scenarios {
 
 test "silence between two blocks keeps them apart" with scenarios {
   with_server(() => {
-    set_up(["open a mono 0", "open b mono 0"])
+    set_up(["open a effect mono 0", "open b effect mono 0"])
     expect send(concat([samples("a", 0, [7]), "silence a 1 2\n", samples("a", 3, [9])]))
       == "ok\nok\nok\n"
     expect send("end b 0\n") == "audio 0 16 0 (7,7) (0,0) (0,0) (9,9)\nok\n"
@@ -123,7 +123,7 @@ test "silence between two blocks keeps them apart" with scenarios {
 
 test "overloud sums are clamped and counted, and those that just fit aren't" with scenarios {
   with_server(() => {
-    set_up(["open a mono 0", "open b stereo 0"])
+    set_up(["open a effect mono 0", "open b effect stereo 0"])
     expect send(samples("a", 0, [32767, -32768, 30000])) == "ok\n"
     expect send(samples("b", 0, [0, 1, -1, 0])) == "audio 0 8 2 (32767,32767) (-32768,-32768)\nok\n"
     expect send(samples("b", 2, [30000, 30000])) == "audio 2 4 2 (32767,32767)\nok\n"
@@ -134,7 +134,7 @@ test "overloud sums are clamped and counted, and those that just fit aren't" wit
 
 test "a refused block's bytes aren't taken for commands" with scenarios {
   with_server(() => {
-    set_up(["open a stereo 0"])
+    set_up(["open a effect stereo 0"])
     expect send("samples b 0 8\nend a 0\n") == "error no-such-track\n"
     expect send("samples a 1 8\nend a 0\n") == "error out-of-order 0\n"
     expect send("samples a 0 10\nend a 0\n\n\n") == "error partial-frame\n"
@@ -144,7 +144,7 @@ test "a refused block's bytes aren't taken for commands" with scenarios {
 
 test "a block may arrive a byte at a time" with scenarios {
   with_server(() => {
-    set_up(["open a mono 0"])
+    set_up(["open a effect mono 0"])
     expect samples("a", 0, [-2, 10]).map(byte => send([byte])).join("")
       == "audio 0 8 0 (-2,-2) (10,10)\nok\n"
   })
@@ -152,10 +152,10 @@ test "a block may arrive a byte at a time" with scenarios {
 
 test "an ended track keeps its place until it has been mixed" with scenarios {
   with_server(() => {
-    set_up(["open slow mono 0"])
-    for _ in 0..31 { set_up(["open clip mono 1", "end clip 1"]) }
-    expect send("open clip mono 1\n") == "error too-many-tracks\n"
-    expect send("silence slow 0 1\nopen clip mono 1\n") == "audio 0 4 0 (0,0)\nok\nok\n"
+    set_up(["open slow effect mono 0"])
+    for _ in 0..31 { set_up(["open clip effect mono 1", "end clip 1"]) }
+    expect send("open clip effect mono 1\n") == "error too-many-tracks\n"
+    expect send("silence slow 0 1\nopen clip effect mono 1\n") == "audio 0 4 0 (0,0)\nok\nok\n"
   })
 }
 
@@ -163,7 +163,7 @@ test "an ended track keeps its place until it has been mixed" with scenarios {
 
 test "volumes and fades land on exact samples, across blocks" with scenarios {
   with_server(() => {
-    set_up(["open a mono 0", "fade a 2 4 0", "volume a 1 2"])
+    set_up(["open a effect mono 0", "fade a 2 4 0", "volume a 1 2"])
     expect send(samples("a", 0, [100; 4]))
       == "audio 0 16 0 (100,100) (200,200) (200,200) (150,150)\nok\n"
     expect send(samples("a", 4, [100; 3])) == "audio 4 12 0 (100,100) (50,50) (0,0)\nok\n"
@@ -173,7 +173,7 @@ test "volumes and fades land on exact samples, across blocks" with scenarios {
 test "an instruction applies to samples that are waiting, but not to those already mixed"
     with scenarios {
   with_server(() => {
-    set_up(["open a mono 0", "open b mono 0"])
+    set_up(["open a effect mono 0", "open b effect mono 0"])
     expect send(samples("a", 0, [100, 100])) == "ok\n"
     expect send("silence b 0 1\n") == "audio 0 4 0 (100,100)\nok\n"
     expect send("fade a 0 5 0\n") == "error late 1\n"
@@ -184,7 +184,7 @@ test "an instruction applies to samples that are waiting, but not to those alrea
 
 test "a pan turns down the far side, from an exact sample" with scenarios {
   with_server(() => {
-    set_up(["open a stereo 0", "pan a 1 -1", "pan a 2 0.25", "volume a 3 0.5"])
+    set_up(["open a effect stereo 0", "pan a 1 -1", "pan a 2 0.25", "volume a 3 0.5"])
     expect send(samples("a", 0, [80, 40, 80, 40, 80, 40, 80, 40]))
       == "audio 0 16 0 (80,40) (80,0) (60,40) (30,20)\nok\n"
     expect send("pan a 3 0\n") == "error late 4\n"
@@ -193,7 +193,7 @@ test "a pan turns down the far side, from an exact sample" with scenarios {
 
 test "only the final sum is rounded or clamped" with scenarios {
   with_server(() => {
-    set_up(["open a mono 0", "open b mono 0", "volume a 0 0.5", "volume b 0 0.5"])
+    set_up(["open a effect mono 0", "open b effect mono 0", "volume a 0 0.5", "volume b 0 0.5"])
     set_up(["volume a 3 4", "volume b 3 4"])
     expect send(samples("a", 0, [1, 1, -1, 30000])) == "ok\n"
     expect send(samples("b", 0, [1, 0, 0, -29000]))
@@ -201,11 +201,52 @@ test "only the final sum is rounded or clamped" with scenarios {
   })
 }
 
+// ## Ducking
+
+test "the background dips under a voice and comes back, and an effect doesn't" with scenarios {
+  with_server(() => {
+    set_up(["duck 0.2 5 2 1 2", "open host voice mono 0", "open bed background stereo 0"])
+    set_up(["open bell effect mono 0", "pan host 0 1", "pan bell 0 1", "pan bed 0 -1"])
+    expect send(concat([samples("bed", 0, [100; 12]), samples("bell", 0, [1000; 6])])) == "ok\nok\n"
+    expect send(samples("host", 0, [5, 6, -6]))
+      == "audio 0 12 0 (100,1005) (60,1006) (20,994)\nok\n"
+    expect send("silence host 3 3\n") == "audio 3 12 0 (20,1000) (60,1000) (100,1000)\nok\n"
+    expect send("duck 1 0 1 0 1\n") == "error late 6\n"
+  })
+}
+
+test "a muted voice causes no dip, and two that cancel out still do" with scenarios {
+  with_server(() => {
+    set_up(["duck 0.5 0 1 0 1", "open a voice mono 0", "open b voice mono 0"])
+    set_up(["open bed background mono 0", "volume a 0 0", "volume a 1 1"])
+    expect send(concat([samples("a", 0, [900, 900]), samples("b", 0, [0, -900])])) == "ok\nok\n"
+    expect send(samples("bed", 0, [100, 100])) == "audio 0 8 0 (100,100) (50,50)\nok\n"
+  })
+}
+
+test "with no settings, music dips to a quarter in 960 frames" with scenarios {
+  with_server(() => {
+    set_up(["open host voice mono 0", "open bed background mono 0"])
+    expect send(samples("host", 0, [301; 961])) == "ok\n"
+    expect send(samples("bed", 0, [4000; 961]))
+      .ends_with("(1304,1304) (1301,1301) (1301,1301)\nok\n")
+  })
+}
+
+test "the loudest possible mix is clamped on the right side of zero" with scenarios {
+  with_server(() => {
+    for i in 0..32 { set_up(["open t{i} background mono 0", "volume t{i} 0 4"]) }
+    for i in 1..32 { expect send(samples("t{i}", 0, [-32768, 32767])) == "ok\n" }
+    expect send(samples("t0", 0, [-32768, 32767]))
+      == "audio 0 8 4 (-32768,-32768) (32767,32767)\nok\n"
+  })
+}
+
 // ## Waiting
 
 test "a track that runs too far ahead waits until the position that it's told" with scenarios {
   with_server(() => {
-    set_up(["open fast mono 0", "open slow mono 0", "silence fast 0 262143"])
+    set_up(["open fast effect mono 0", "open slow effect mono 0", "silence fast 0 262143"])
     expect send(samples("fast", 262143, [1])) == "ok\n"
     block = samples("fast", 262144, [2, 3])
     expect send(block) == "wait 2\n"
@@ -223,7 +264,7 @@ test "a track that runs too far ahead waits until the position that it's told" w
 
 test "silence can be declared any distance ahead, but what follows it waits" with scenarios {
   with_server(() => {
-    set_up(["open host mono 0", "open outro mono 0", "silence outro 0 100000000"])
+    set_up(["open host effect mono 0", "open outro effect mono 0", "silence outro 0 100000000"])
     expect send(samples("outro", 100_000_000, [1])) == "wait 99737857\n"
   })
 }
@@ -235,14 +276,17 @@ test "a bad line closes the connection" with scenarios {
     "",
     "play",
     "open a",
-    "open a quad 0",
+    "open a effect quad 0",
     "samples a 0 262145",
     "volume a 0 4.000001",
     "volume a 0 -0.5",
     "pan a 0 1.5",
+    "open a drums mono 0",
+    "duck 1.5 0 1 0 1",
+    "duck 0.5 0 0 0 1",
     "fade a 0 1 0.0000001",
-    "open a! mono 0",
-    "open a mono -1",
+    "open a! effect mono 0",
+    "open a effect mono -1",
     "end a 1000000000001",
     "x".repeat(300),
   )
@@ -251,7 +295,7 @@ test "a bad line closes the connection" with scenarios {
 
 test "a caller may pause for minutes, but not forever" with scenarios {
   with_server(() => {
-    expect send("open a mono 0\n") == "ok\n"
+    expect send("open a effect mono 0\n") == "ok\n"
     wait(9m)
     expect send("end a 0\n") == "ok\n"
     wait(11m)
@@ -261,7 +305,7 @@ test "a caller may pause for minutes, but not forever" with scenarios {
 
 test "a shutdown tells an idle caller, and doesn't wait for it" with scenarios {
   with_server(() => {
-    expect send("open a mono 0\n") == "ok\n"
+    expect send("open a effect mono 0\n") == "ok\n"
     since = checkpoint()
     send_sigterm()
     expect since.exit_codes() == [0]

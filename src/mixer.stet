@@ -1,9 +1,11 @@
 // One mix: its tracks, and how far it has got. Nothing here waits or uses a port.
+import ./bus { Bus, Role }
+import ./ducking { Ducker, Ducking }
 import ./envelope { Change }
 import ./output { Block }
 import ./refusal { Refusal }
 import ./track { Channels, Track }
-import ./units { Frame, FrameCount, Position, Sum, max_lead, max_position }
+import ./units { Frame, FrameCount, Position, max_lead, max_position }
 
 pub const max_tracks = 32  // counting those that have ended, until they've been mixed
 
@@ -13,6 +15,7 @@ pub type Mixer {
   last_end: Position = 0,            // The furthest position at which a track has ended.
   open: List<Track> = [],
   ended: List<Track> = [],  // Those that end after `mixed`, and so have more to play.
+  ducker: Ducker = Ducker.new(Ducking {}),
 }
   // Nothing has been mixed that an open track has yet to cover.
   claim every track in @open { @mixed <= track.covered }
@@ -38,13 +41,13 @@ fn Mixer.check_not_late(self, position: Position) {
 
 pub fn Mixer.channels_of(self, name: Str) -> Channels { @open[@index_of(name)].channels }
 
-pub fn Mixer.open_track(edit self, name: Str, channels: Channels, start: Position) {
+pub fn Mixer.open_track(edit self, name: Str, role: Role, channels: Channels, start: Position) {
   claim if fails { identical(self, old self) }
 
   if @open.any(track => track.name == name) { fail Refusal.name_taken }
   @check_not_late(start)
   if @open.size + @ended.size >= max_tracks { fail Refusal.too_many_tracks }
-  @open.push(Track.new(name, channels, start))
+  @open.push(Track.new(name, role, channels, start))
 }
 
 pub fn Mixer.add_silence(edit self, name: Str, position: Position, length: FrameCount) {
@@ -103,6 +106,14 @@ pub fn Mixer.change_pan(edit self, name: Str, change: Change) {
   @open[index].pan.schedule(change)
 }
 
+// The settings are for the whole mix, so they're late once any of it has been returned.
+pub fn Mixer.set_ducking(edit self, settings: Ducking) {
+  claim if succeeds { @mixed == 0 } else { identical(self, old self) }
+
+  @check_not_late(0)
+  @ducker = Ducker.new(settings)
+}
+
 // ## Mixing
 
 // The position up to which everything is known.
@@ -134,22 +145,22 @@ pub fn Mixer.mix_next(edit self, max_frames: Size) -> Block? {
   end: Position = min(@ready(), start + max_frames)
   if end == start { return none }
 
-  var sums = List.filled(end - start, Sum {})
-  play_all(edit @open, start, edit sums)
-  play_all(edit @ended, start, edit sums)
+  var buses = List.filled(end - start, Bus.new())
+  play_all(edit @open, start, edit buses)
+  play_all(edit @ended, start, edit buses)
   @ended.retain(track => track.covered > end)
 
-  block = Block.new(start, sums.map(sum => sum.unscaled()))
+  block = Block.new(start, buses.map(bus => bus.total(@ducker.step(bus.voice_peak))))
   @mixed = end
   @clamped += block.clamped
   block
 }
 
-fn play_all(edit tracks: [Track], start: Position, edit sums: [Sum]) {
-  require start + sums.size <= max_position
+fn play_all(edit tracks: [Track], start: Position, edit buses: [Bus]) {
+  require start + buses.size <= max_position
   proved require every track in tracks { track.holds_only(start, start + max_lead) }
   claim every i, track in tracks { track.covered == (old tracks)[i].covered }
-  claim every track in tracks { track.holds_only(start + sums.size, start + max_lead) }
+  claim every track in tracks { track.holds_only(start + buses.size, start + max_lead) }
 
-  for edit track in tracks { track.play(start, edit sums) }
+  for edit track in tracks { track.play(start, edit buses) }
 }

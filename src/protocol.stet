@@ -1,4 +1,6 @@
 // The text and bytes that are sent each way. README.md describes them.
+import ./bus { Role }
+import ./ducking { Ducking, Hold, Slope, Threshold }
 import ./envelope { Change }
 import ./output { Block }
 import ./refusal { Refusal }
@@ -16,11 +18,12 @@ type Millionths = Decimal(6)
 pub type PayloadSize = Int where 0 <= it <= max_payload_size
 
 pub type Command =
-  | open(name: Text, channels: Channels, start: Position)
+  | open(name: Text, role: Role, channels: Channels, start: Position)
   | samples(name: Text, position: Position, size: PayloadSize)
   | silence(name: Text, position: Position, length: FrameCount)
   | volume(name: Text, change: Change)
   | pan(name: Text, change: Change)
+  | duck(Ducking)
   | end(name: Text, position: Position)
   | finish
 
@@ -28,8 +31,12 @@ pub type Command =
 
 pub fn parse_command(line: [u8]) -> Command? {
   match (try line.utf8()).words().list() {
-    ["open", name, channels, start] =>
-      :open(try parse_name(name), try Channels.from_name(channels), try parse_position(start))
+    ["open", name, role, channels, start] => :open(
+      try parse_name(name),
+      try Role.from_name(role),
+      try Channels.from_name(channels),
+      try parse_position(start),
+    )
     ["samples", name, position, size] =>
       :samples(try parse_name(name), try parse_position(position), try parse_size(size))
     ["silence", name, position, length] =>
@@ -42,6 +49,13 @@ pub fn parse_command(line: [u8]) -> Command? {
     )
     ["pan", name, position, side] =>
       :pan(try parse_name(name), try parse_change(position, 0, try parse_pan(side)))
+    ["duck", level, threshold, attack, hold, release] => :duck(Ducking {
+      level: try parse_level(level, 0, unity),
+      threshold: try Threshold.of(try threshold.parse_digits(10)),
+      attack: try Slope.of(try attack.parse_digits(10)),
+      hold: try Hold.of(try hold.parse_digits(10)),
+      release: try Slope.of(try release.parse_digits(10)),
+    })
     ["end", name, position] => :end(try parse_name(name), try parse_position(position))
     ["finish"] => :finish
     else => none

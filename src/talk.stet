@@ -40,12 +40,13 @@ fn run_command(edit mixer: Mixer, command: Command, payload: [u8]) -> Text {
   proved require payload.size <= protocol.max_payload_size
 
   match command {
-    :open(name, channels, start) => mixer.open_track(name, channels, start)
+    :open(name, role, channels, start) => mixer.open_track(name, role, channels, start)
     :samples(name, position, _) =>
       mixer.add_frames(name, position, protocol.decode_frames(payload, mixer.channels_of(name)))
     :silence(name, position, length) => mixer.add_silence(name, position, length)
     :volume(name, change) => mixer.change_volume(name, change)
     :pan(name, change) => mixer.change_pan(name, change)
+    :duck(settings) => mixer.set_ducking(settings)
     :end(name, position) => mixer.end_track(name, position)
     :finish => return "done {mixer.final_length()} {mixer.clamped}\n"
   }

@@ -1,12 +1,14 @@
 // One track of a mix: what it has supplied that hasn't been played yet.
+import ./bus { Bus, Role }
 import ./envelope { Envelope }
 import ./refusal { Refusal }
-import ./units { Frame, FrameCount, Level, Position, Sum, max_lead, max_position, unity }
+import ./units { Frame, FrameCount, Position, max_lead, max_position, unity }
 
 pub type Channels = mono | stereo
 
 pub type Track {
   pub readonly name: Text,
+  role: Role,
   pub readonly channels: Channels,
   pub readonly covered: Position,  // All that comes before this is known.
   pub volume: Envelope = Envelope.new(unity),
@@ -20,8 +22,8 @@ pub type Track {
   claim @frames_start + @frames.size <= @covered
 
 // A track is silent before its `start`.
-pub fn Track.new(name: Str, channels: Channels, start: Position) -> Track {
-  Track { name, channels, covered: start }
+pub fn Track.new(name: Str, role: Role, channels: Channels, start: Position) -> Track {
+  Track { name, role, channels, covered: start }
 }
 
 fn Track.frame_at(self, position: Position) -> Frame {
@@ -71,28 +73,20 @@ pub fn Track.add_frames(edit self, position: Position, frames: [Frame]) {
 
 // ## Playing
 
-// Adds the stretch that begins at `start` to `sums`, scaled by its levels, and forgets it.
-pub fn Track.play(edit self, start: Position, edit sums: [Sum]) {
-  require start + sums.size <= max_position
+// Adds the stretch that begins at `start` to `buses`, and forgets it.
+pub fn Track.play(edit self, start: Position, edit buses: [Bus]) {
+  require start + buses.size <= max_position
   claim @covered == old @covered
   claim if (old self).holds_only(start, start + max_lead) {
-    @holds_only(start + sums.size, start + max_lead)
+    @holds_only(start + buses.size, start + max_lead)
   }
 
-  for i in 0..sums.size {
-    frame = @frame_at(start + i)
-    volume = @volume.advance_to(start + i)
-    (left_gain, right_gain) = side_gains(volume, @pan.advance_to(start + i))
-    sums[i].left += frame.left * left_gain
-    sums[i].right += frame.right * right_gain
+  for i in 0..buses.size {
+    at = start + i
+    buses[i].add(@role, @frame_at(at), @volume.advance_to(at), @pan.advance_to(at))
   }
 
-  @forget_before(start + sums.size)
-}
-
-// Panning turns the far side down and leaves the near one alone, so a centered track is unchanged.
-fn side_gains(volume: Level, pan: Level) -> (Int, Int) {
-  (volume * (unity - max(pan, 0)) / unity, volume * (unity + min(pan, 0)) / unity)
+  @forget_before(start + buses.size)
 }
 
 fn Track.forget_before(edit self, position: Position) {

@@ -21,12 +21,3 @@ pub type Level = Int where -unity <= it <= 4 * unity
 
 // A frame that's still being mixed, and so may not fit in 16 bits.
 pub data Sum { left: Int = 0, right: Int = 0 }
-
-// Turns a sum of samples times levels back into samples. Halves round away from zero.
-pub fn Sum.unscaled(self) -> Sum { Sum { left: unscale(@left), right: unscale(@right) } }
-
-fn unscale(scaled: Int) -> Int {
-  claim 2 * (result * unity - scaled).abs() <= unity
-
-  (scaled + scaled.sign() * (unity / 2)) / unity
-}
