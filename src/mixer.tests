@@ -1,0 +1,190 @@
+// Compares the Mixer with a slow model, which keeps every track whole and works out each position
+// from the start. The model calls none of the mixer's code.
+import ./ducking { Fraction, Threshold }
+
+type Few = Int where 0 <= it <= 6
+type Name = a | b | c
+type Volume = Int where 0 <= it <= 4_000_000
+type Pan = Int where -1_000_000 <= it <= 1_000_000
+
+// Most steps are in place, and the rest are one frame out.
+type Aim = on | also_on | still_on | before | after
+
+type Step =
+  | open(role: Role, ahead: Few)
+  | frames(aim: Aim, frames: [Frame; 6], count: Few)
+  | silence(aim: Aim, length: Few)
+  | fade(ahead: Few, length: Few, target: Volume)
+  | pan(ahead: Few, target: Pan)
+  | end(aim: Aim)
+
+// ## The model
+
+data ModelTrack {
+  name: Text,
+  role: Role,
+  is_open: Bool = true,
+  frames: List<Frame>,  // from position 0
+  fades: List<Change> = [],
+  pans: List<Change> = [],
+}
+
+// The level is set by the last change to have begun, starting from what the others had made it.
+fn model_level(initial: Int, changes: [Change], at: Int) -> Int {
+  begun = changes.filter(change => change.position <= at).sorted_by(change => change.position)
+  last = begun.last() else return initial
+  if at >= last.position + last.length { return last.target }
+  from = model_level(initial, begun[..begun.size - 1], last.position)
+  from + (last.target - from) * (at - last.position) / last.length
+}
+
+// Returns each position's left and right sums, before they're clamped.
+fn model_sums(tracks: [ModelTrack], settings: Ducking) -> List<Int> {
+  var sums = List<Int>(), last_loud: Int? = none, dip = 0
+  for at in 0..(tracks.map(track => track.frames.size).max() else 0) {
+    var front = [0, 0], back = [0, 0]
+    for track in tracks {
+      frame = track.frames.get(at) else continue
+      volume = model_level(1_000_000, track.fades, at)
+      pan = model_level(0, track.pans, at)
+      for side, (sample, away) in [(Int(frame.left), pan), (Int(frame.right), -pan)] {
+        gain = if away > 0 { volume * (1_000_000 - away) / 1_000_000 } else { volume }
+        if track.role is :background {
+          back[side] += sample * gain
+        } else {
+          front[side] += sample * gain
+        }
+
+        if track.role is :voice and (sample * volume).abs() > settings.threshold * 1_000_000 {
+          last_loud = at
+        }
+      }
+    }
+
+    full = settings.attack * settings.release
+    is_active = last_loud is some(loud) and at - loud <= settings.hold
+    dip = (dip + (if is_active { full / settings.attack } else { -full / settings.release })).clamp(
+      0,
+      full,
+    )
+    level = 1_000_000 - (1_000_000 - settings.level) * dip / full
+    for side in 0..2 {
+      exact = F64(front[side] + back[side] * level / 1_000_000) / 1_000_000.0
+      sums.push(exact.round().to_int() else panic("a sum is finite"))
+    }
+  }
+
+  sums
+}
+
+// How much of the output should have been returned.
+fn model_ready(tracks: [ModelTrack]) -> Int {
+  tracks.filter(track => track.is_open).map(track => track.frames.size).min()
+    else (tracks.map(track => track.frames.size).max() else 0)
+}
+
+// ## Running both
+
+type Trial {
+  mixer: Mixer = Mixer.new(),
+  tracks: List<ModelTrack> = [],
+  output: List<Int> = [],
+  clamped: Int = 0,
+}
+
+fn Aim.at(self, position: Int) -> Position {
+  match self {
+    :before if position > 0 => position - 1
+    :after => position + 1
+    else => position
+  }
+}
+
+// Fails if the mixer refuses the step.
+fn Trial.tell_mixer(edit self, name: Str, step: Step, at: Position) {
+  match step {
+    :open(role, _) => @mixer.open_track(name, role, :stereo, at)
+    :frames(_, frames, count) => @mixer.add_frames(name, at, frames[..count])
+    :silence(_, length) => @mixer.add_silence(name, at, length)
+    :fade(_, length, target) => @mixer.change_volume(name, Change { position: at, length, target })
+    :pan(_, target) => @mixer.change_pan(name, Change { position: at, length: 0, target })
+    :end(_) => @mixer.end_track(name, at)
+  }
+}
+
+// Returns whether the step should be accepted.
+fn Trial.tell_model(edit self, name: Str, step: Step, at: Position) -> Bool {
+  ready = model_ready(@tracks)
+  found = @tracks.find_where(track => track.is_open and track.name == name)
+  if step is :open(role, _) {
+    in_use = @tracks.count(track => track.is_open or track.frames.size > ready)
+    if found is not none or at < ready or in_use == 32 { return false }
+    @tracks.push(ModelTrack { name, role, frames: List.filled(at, Frame {}) })
+    return true
+  }
+
+  edit track = @tracks[found else return false]
+  is_in_place = if step is :fade(..) | :pan(..) { at >= ready } else { at == track.frames.size }
+  if not is_in_place { return false }
+  match step {
+    :open(..) => panic("that was handled above")
+    :frames(_, frames, count) => track.frames.extend(frames[..count])
+    :silence(_, length) => track.frames.grow_by(length, Frame {})
+    :fade(_, length, target) => track.fades.push(Change { position: at, length, target })
+    :pan(_, target) => track.pans.push(Change { position: at, length: 0, target })
+    :end(_) => track.is_open = false
+  }
+
+  true
+}
+
+fn Trial.take_step(edit self, name: Str, step: Step, block_size: Size) {
+  covered = @tracks.last_where(track => track.name == name)?.frames.size else 0
+  at: Position = match step {
+    :open(_, ahead) | :fade(ahead, _, _) | :pan(ahead, _) => max(@mixer.mixed + ahead - 1, 0)
+    :frames(aim, _, _) | :silence(aim, _) | :end(aim) => aim.at(covered)
+  }
+
+  var was_accepted = true
+  @tell_mixer(name, step, at) catch _ { was_accepted = false }
+  expect was_accepted == @tell_model(name, step, at)
+
+  while @mixer.mix_next(block_size) is some(block) {
+    expect 2 * block.position == @output.size
+    for frame in block.frames { @output.extend([Int(frame.left), Int(frame.right)]) }
+    @clamped += block.clamped
+  }
+
+  expect @output.size == 2 * model_ready(@tracks)
+}
+
+test "any interleaving, in blocks of any size, gives the model's output" (
+  steps: List<(Name, Step)>,
+  block_size: Few,
+  level: Fraction,
+  threshold: Threshold,
+  times: [Few; 3],
+) {
+  settings = Ducking {
+    level,
+    threshold,
+    attack: times[0] + 1,
+    hold: times[1],
+    release: times[2] + 1,
+  }
+
+  var trial = Trial {}
+  trial.mixer.set_ducking(settings)
+  for i, name in Name.all {
+    trial.take_step(name.name, :open(Role.all[i], 0), block_size + 1)
+  }
+
+  for (name, step) in steps { trial.take_step(name.name, step, block_size + 1) }
+  for name in Name.all { trial.take_step(name.name, :end(:on), block_size + 1) }
+
+  sums = model_sums(trial.tracks, settings)
+  expect trial.output == sums.map(sum => sum.clamp(-32768, 32767))
+  expect 2 * trial.mixer.final_length() == sums.size
+  expect trial.clamped == sums.count(sum => not -32768 <= sum <= 32767)
+  expect trial.mixer.clamped == trial.clamped
+}
