@@ -1,4 +1,5 @@
 // These tests run the real main on a simulated network and clock.
+import tasks
 import server/scenarios { checkpoint, send_sigterm, wait, write_bytes }
 
 fn with_server(scenario: fn()) {
@@ -270,6 +271,25 @@ test "silence can be declared any distance ahead, but what follows it waits" wit
 }
 
 // ## Connections
+
+test "callers that mix at the same time never hear each other" with scenarios {
+  with_server(() => {
+    replies = simulate(only: [], () => tasks.map_index(3, i => {
+      _ = send_on("caller-{i}", "open a voice mono 0\n")
+      send_on("caller-{i}", samples("a", 0, [i16(i)]))
+    }))
+
+    for i, reply in replies { expect reply == "audio 0 4 0 ({i},{i})\nok\n" }
+  })
+}
+
+test "a caller that drops out in the middle of a block leaves nothing behind" with scenarios {
+  with_server(() => {
+    expect send("open a voice mono 0\nsamples a 0 4\nxy") == "ok\n"
+    scenarios.close("caller")
+    expect_last_reply("finish\n", "done 0 0\n")
+  })
+}
 
 test "a bad line closes the connection" with scenarios {
   line = each(

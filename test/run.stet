@@ -1,8 +1,90 @@
-// Tries the built server over real sockets. Its path is in PROGRAM, and a free port is in PORT.
+// Tries the built server over real sockets, at its largest sizes and with several callers at once.
+// Its path is in PROGRAM, and a free port is in PORT.
 import exec
 import net
 import settings
+import tasks
 import unix
+import server/listener { Connection }
+
+const track_count = 32
+const block_frames = 65_536  // the largest stereo block
+const lead_blocks = 4        // as many as a track may be ahead
+const block_count = 12
+
+fn check(is_true: Bool, problem: Str) {
+  if not is_true { panic("{problem}") }
+}
+
+// The left side differs by caller and position, and the right side is overloud once it's summed.
+fn left_sample(seed: Int, position: Int) -> Int { (seed + position) % 1000 }
+
+data Caller { connection: Connection, seed: Int, received: Int = 0 }
+
+// Sends a command, checks the audio that comes back, and returns the line that follows it.
+fn Caller.call(edit self, command: [u8]) -> Text {
+  @connection.send(command)
+  loop {
+    line = @connection.read_line(256).utf8_lossy()
+    ["audio", position, size, _] = line.words().list() else return line
+    check(position == "{@received}", "a block is out of place")
+    bytes = @connection.read_exact(size.to_int() else panic("a block has no size"))
+    for at in 0..bytes.size by 4 {
+      left = track_count * left_sample(@seed, @received)
+      check(bytes.load_le16(at) == left and bytes.load_le16(at + 2) == 32767, "a frame is wrong")
+      @received += 1
+    }
+  }
+}
+
+fn Caller.insist(edit self, command: [u8], expected: Str) {
+  reply = @call(command)
+  check(reply == expected, "expected {expected}, and got {reply}")
+}
+
+fn Caller.supply(edit self, tracks_from: Int, tracks_to: Int, block: Int, expected: Str) {
+  start = block * block_frames
+  var payload = List<u8>()
+  for position in start..start + block_frames {
+    payload.put_le16(u16(left_sample(@seed, position)))
+    payload.put_le16(2000)
+  }
+
+  for track in tracks_from..tracks_to {
+    @insist(concat(["samples t{track} {start} {payload.size}\n", payload]), expected)
+  }
+}
+
+// Every track but t0 is kept as far ahead as it may be, and every track is full of instructions.
+fn run_largest_mix(port: net.Port, seed: Int) {
+  socket = net.connect("127.0.0.1", port)
+  var caller = Caller { connection: listener.wrap_outgoing(socket.id(), 60s), seed }
+  for track in 0..track_count {
+    caller.insist("open t{track} background stereo 0\n", "ok")
+    for i in reverse 0..4096 {
+      caller.connection.send("fade t{track} {1_000_000 + i} 5 0\npan t{track} {1_000_000 + i} 1\n")
+    }
+
+    for _ in 0..2 * 4096 { caller.insist("", "ok") }
+    caller.insist("volume t{track} 0 1\n", "error too-many-changes")
+  }
+
+  for block in 0..lead_blocks { caller.supply(1, track_count, block, "ok") }
+  for block in 0..block_count {
+    ahead = block + lead_blocks
+    if ahead < block_count {
+      caller.supply(1, 2, ahead, "wait {(block + 1) * block_frames}")
+    }
+
+    caller.supply(0, 1, block, "ok")
+    if ahead < block_count { caller.supply(1, track_count, ahead, "ok") }
+  }
+
+  length = block_count * block_frames
+  for track in 0..track_count { caller.insist("end t{track} {length}\n", "ok") }
+  caller.insist("finish\n", "done {length} {length}")
+  check(caller.received == length, "the output has the wrong length")
+}
 
 fn main() {
   program = Env.get("PROGRAM") else panic("PROGRAM isn't set")
@@ -12,13 +94,14 @@ fn main() {
     else panic("the server didn't start")
   if Exec.stream(server, :output)?.next() is none { panic("the server didn't start") }
 
-  caller = net.connect("127.0.0.1", port)
-  caller.add("finish\n".bytes)
-  if (caller.next() else []) != "done 0 0\n" { panic("an empty mix didn't finish") }
+  // This caller asks for the longest output and never reads it, which mustn't hold up the others.
+  stalled = net.connect("127.0.0.1", port)
+  stalled.add("open a effect mono 1000000000000\n".bytes)
+
+  _ = tasks.map_index(4, seed => run_largest_mix(port, seed))
+  check(stalled.next() is some(bytes) and bytes.starts_with("audio 0 "), "the silence didn't start")
 
   // On Windows, :term is a kill.
   stopped = exec.stop(server, :term, 10s)
-  if stopped is not :exited(0) and Process.system() is not :windows {
-    panic("the server didn't stop cleanly")
-  }
+  check(stopped is :exited(0) or Process.system() is :windows, "the server didn't stop cleanly")
 }
