@@ -14,7 +14,7 @@ pub const options: listener.Options = listener.Options {
   read_timeout: 60s,
   shutdown_timeout: 4s,
   files_per_connection: 0,
-  memory_per_connection: 48 << 20,  // Each track can hold 1 MiB of frames, and its instructions.
+  memory_per_connection: 64 << 20,  // A mix with every track full was measured at 55 MiB.
 }
 
 pub fn handle_connection(edit connection: listener.Connection) {
