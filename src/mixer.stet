@@ -27,6 +27,13 @@ pub type Mixer {
   claim every track in @open { track.holds_only(@mixed, @mixed + max_lead) }
   claim every track in @ended { track.holds_only(@mixed, @mixed + max_lead) }
 
+  // Only mixing moves the output on, and only a track's end can change its length.
+  claim every method except [mix_next] { @mixed == old @mixed and @clamped == old @clamped }
+  claim every method except [end_track] { @last_end == old @last_end }
+
+  // Only ending a track stops the mix from waiting for it.
+  claim every method except [end_track] { @open.size >= old @open.size }
+
 pub fn Mixer.new() -> Mixer { Mixer {} }
 
 fn Mixer.index_of(self, name: Str) -> Size {
@@ -61,6 +68,9 @@ pub fn Mixer.add_frames(edit self, name: Str, position: Position, frames: [Frame
   proved require frames.size <= max_lead
   claim if fails { identical(self, old self) }
   claim if succeeds { position + frames.size <= @mixed + max_lead }
+  claim if fails :wait(until) {
+    until > @mixed and position + frames.size == until + max_lead
+  }
 
   // The track that the mix needs is never told to wait, so the tracks can't all be waiting.
   claim if position == @mixed { never fails :wait(_) }
@@ -74,6 +84,9 @@ pub fn Mixer.add_frames(edit self, name: Str, position: Position, frames: [Frame
 // The caller says where the track ends, so that a block that was refused can't go unnoticed.
 pub fn Mixer.end_track(edit self, name: Str, position: Position) {
   claim if succeeds { @last_end == max(old @last_end, position) } else { identical(self, old self) }
+  claim if succeeds {
+    any track in old @open { track.name == name and track.covered == position }
+  }
 
   index = @index_of(name)
   @open[index].check_in_order(position)
@@ -84,6 +97,9 @@ pub fn Mixer.end_track(edit self, name: Str, position: Position) {
 
 // Returns the length of the whole output, once every track has ended.
 pub fn Mixer.final_length(self) -> Position {
+  claim succeeds == @open.is_empty()
+  claim if succeeds { result == @last_end }
+
   if @open.first() is some(track) { fail Refusal.still_open(track.name) }
   @last_end
 }
