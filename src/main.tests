@@ -323,6 +323,14 @@ test "a caller may pause for minutes, but not forever" with scenarios {
   })
 }
 
+test "a caller that stalls in the middle of a block is dropped sooner" with scenarios {
+  with_server(() => {
+    expect send("open a voice mono 0\nsamples a 0 4\nxy") == "ok\n"
+    wait(2m)
+    expect_last_reply("", "error idle\n")
+  })
+}
+
 test "a shutdown tells an idle caller, and doesn't wait for it" with scenarios {
   with_server(() => {
     expect send("open a effect mono 0\n") == "ok\n"
