@@ -20,3 +20,15 @@ SPEC.md is a short brief. These are the readings that were chosen where it's sil
 5. Background tracks dip while a voice is active, and come back afterward. No other track dips.
 6. A track that runs too far ahead is told to wait, but the track that the mix needs never is.
 7. A refused command changes nothing.
+
+## Other rules that a caller would notice
+- Instructions for the same position apply in the order that they were sent, so `volume` 0 and then
+  `fade` is a fade in.
+- A track takes no more instructions once it has ended, even for a stretch that isn't mixed yet.
+- A track that supplies nothing still has an end position, and counts toward the output's length.
+- Tracks are summed in millionths of a sample. The total is rounded once, with halves away from
+  zero, and then clamped, so a loud track can be canceled by another. There's no dither.
+- Each voice is measured by itself, before its pan. One at volume 0 causes no dip.
+- A dip starts on the voice's first loud frame, and doesn't look ahead.
+- Left and right are counted apart, so one frame can add two to the clamped count.
+- A block of output has at most 8,192 frames.
