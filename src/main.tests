@@ -33,6 +33,25 @@ fn send_on(connection: Str, bytes: [u8]) -> Text {
 
 fn send(bytes: [u8]) -> Text { send_on("caller", bytes) }
 
+// For output that's too long to show. Sends bytes, and returns the left side of the audio that
+// comes back, which has to start at `start` and be followed by `ok`.
+fn left_side_after(bytes: [u8], start: Int) -> List<Int> {
+  reply = write_bytes("caller", bytes, 1s).bytes()
+  var left = List<Int>(), at = 0
+  while reply[at..].starts_with("audio ") {
+    line = reply[at..].cut('\n').0.utf8_lossy()
+    [_, position, size_word, _] = line.words().list() else panic("a block's line has four words")
+    expect position == "{start + left.size}"
+    size = size_word.to_int() else panic("a block's size is a number")
+    at += line.size + 1
+    for offset in 0..size by 4 { left.push(i16.wrap(reply.load_le16(at + offset))) }
+    at += size
+  }
+
+  expect reply[at..] == "ok\n"
+  left
+}
+
 // A `samples` command with its payload.
 fn samples(name: Str, position: Int, values: [i16]) -> List<u8> {
   var bytes = copy "samples {name} {position} {2 * values.size}\n".bytes
@@ -62,6 +81,16 @@ test "a stretch is returned once every open track has covered it" with scenarios
     expect send("finish\n") == "error still-open a\n"
     expect send("end a 3\n") == "audio 3 4 0 (0,0)\nok\n"
     expect_last_reply("finish\n", "done 4 0\n")
+  })
+}
+
+test "a long stretch comes in blocks of 8,192 frames, and all before the reply" with scenarios {
+  with_server(() => {
+    full_block = " (0,0)".repeat(8192)
+    expect send("open a effect mono 16385\n")
+      == "audio 0 32768 0{full_block}\naudio 8192 32768 0{full_block}\naudio 16384 4 0 (0,0)\nok\n"
+    set_up(["end a 16385"])
+    expect_last_reply("finish\n", "done 16385 0\n")
   })
 }
 
@@ -96,6 +125,15 @@ test "a mix has room for 32 tracks" with scenarios {
     for i in 0..32 { expect send("open t{i} effect mono 0\n") == "ok\n" }
     expect send("open extra effect mono 0\n") == "error too-many-tracks\n"
     expect send("end t0 0\nopen extra effect mono 0\n") == "ok\nok\n"
+  })
+}
+
+test "the longest names are told apart by their last character or its case" with scenarios {
+  with_server(() => {
+    stem = "n".repeat(63)
+    for last in ["a", "b", "A"] { set_up(["open {stem}{last} effect mono 0"]) }
+    set_up(["end {stem}a 0", "end {stem}A 0"])
+    expect send("finish\n") == "error still-open {stem}b\n"
   })
 }
 
@@ -171,6 +209,29 @@ test "volumes and fades land on exact samples, across blocks" with scenarios {
   })
 }
 
+test "a fade of two and a half seconds is straight from end to end" with scenarios {
+  with_server(() => {
+    set_up(["open a effect mono 0", "fade a 100 120000 0"])
+    left = left_side_after(samples("a", 0, List.filled(120_200, i16(30_000))), 0)
+    expect left.size == 120_200
+    for position, sample in left {
+      // The line falls by a quarter of a sample in each frame, and is then rounded.
+      frames_left = (120_100 - position).clamp(0, 120_000)
+      expect (4 * sample - frames_left).abs() <= 2
+    }
+  })
+}
+
+test "a track has room for 4,096 pending volumes, and as many pans" with scenarios {
+  with_server(() => {
+    set_up(["open a effect mono 0"])
+    for command in ["volume", "pan"] {
+      expect send("{command} a 9 1\n".repeat(4097))
+        == "ok\n".repeat(4096) + "error too-many-changes\n"
+    }
+  })
+}
+
 test "an instruction applies to samples that are waiting, but not to those already mixed"
     with scenarios {
   with_server(() => {
@@ -216,6 +277,16 @@ test "the background dips under a voice and comes back, and an effect doesn't" w
   })
 }
 
+test "the attack, the hold and the release each take their own time" with scenarios {
+  with_server(() => {
+    set_up(["duck 0.2 5 2 3 4", "open host voice mono 0", "open bed background mono 0"])
+    set_up(["pan host 0 1"])
+    expect send(samples("bed", 0, [100; 10])) == "ok\n"
+    expect left_side_after(samples("host", 0, [6, 6, 0, 0, 0, 0, 0, 0, 0, 0]), 0)
+      == [60, 20, 20, 20, 20, 40, 60, 80, 100, 100]
+  })
+}
+
 test "a muted voice causes no dip, and two that cancel out still do" with scenarios {
   with_server(() => {
     set_up(["duck 0.5 0 1 0 1", "open a voice mono 0", "open b voice mono 0"])
@@ -231,6 +302,22 @@ test "with no settings, music dips to a quarter in 960 frames" with scenarios {
     expect send(samples("host", 0, [301; 961])) == "ok\n"
     expect send(samples("bed", 0, [4000; 961]))
       .ends_with("(1304,1304) (1301,1301) (1301,1301)\nok\n")
+  })
+}
+
+test "with no settings, a voice over 300 holds the dip for 14,400 frames, and it lifts in 24,000"
+    with scenarios {
+  with_server(() => {
+    set_up(["open host voice mono 0", "open bed background mono 0", "pan host 0 1"])
+    expect send(samples("bed", 0, List.filled(40_000, i16(32_000)))) == "ok\n"
+    expect left_side_after(samples("host", 0, [300, -300]), 0) == [32_000, 32_000]
+
+    // The dip is 24,000 deep, so it comes back by one in each frame.
+    expect left_side_after(samples("host", 2, [301; 960]), 2)
+      == List.filled_by(960, i => 32_000 - 25 * (i + 1))
+    expect left_side_after("silence host 962 14400\n", 962) == List.filled(14_400, 8000)
+    expect left_side_after("silence host 15362 24001\n", 15_362)
+      == List.filled_by(24_001, i => min(8001 + i, 32_000))
   })
 }
 
