@@ -418,6 +418,51 @@ test "a caller that stalls in the middle of a block is dropped sooner" with scen
   })
 }
 
+// main takes as many callers as its memory allows, and a scene's has no limit.
+fn serve_two_callers() -> u8 {
+  has_listened = listener.serve(
+    "127.0.0.1",
+    8090,
+    listener.Options { ..talk.options, max_connections: 2 },
+    _ => {},
+    connection => talk.handle_connection(edit connection),
+    talk.send_goodbye,
+  )
+  if has_listened { 0 } else { 1 }
+}
+
+test "a caller is told when the server is full, and the mixes under way carry on" with scenarios {
+  scenarios.run(serve_two_callers, () => {
+    for name in ["first", "second"] { expect send_on(name, "open a effect mono 0\n") == "ok\n" }
+
+    // A mix that has paused doesn't lose its place to a newcomer.
+    wait(5m)
+    expect_last_reply("open a effect mono 0\n", "error full\n")
+    for name in ["first", "second"] {
+      expect send_on(name, "end a 0\nfinish\n") == "ok\ndone 0 0\n"
+    }
+
+    expect_last_reply("finish\n", "done 0 0\n")
+  })
+}
+
+test "a caller may leave its audio unread for most of a minute, but no longer" with scenarios {
+  (pause, is_kept) = each((50s, true), (70s, false))
+  with_server(() => {
+    _ = write_bytes("caller", "open a effect mono 100000\nend a 100000\nfinish\n", 0s)
+    wait(pause)
+    reply = write_bytes("caller", "", 1s)
+    expect reply.bytes().ends_with("done 100000 0\n") == is_kept
+  })
+}
+
+test "a line may have 256 bytes, and no more" with scenarios {
+  with_server(() => {
+    expect send("open a effect mono 0".pad_end(256) + "\n") == "ok\n"
+    expect_last_reply("end a 0".pad_end(257) + "\n", "error bad-command\n")
+  })
+}
+
 test "a shutdown tells an idle caller, and doesn't wait for it" with scenarios {
   with_server(() => {
     expect send("open a effect mono 0\n") == "ok\n"
