@@ -10,6 +10,9 @@ import ./units { Frame, FrameCount, Position, max_lead, max_position }
 pub const max_tracks = 32  // counting those that have ended, until they've been mixed
 
 pub type Mixer {
+  // How far past `mixed` a track's samples may reach. Only tests make it shorter.
+  pub readonly lead: FrameCount = max_lead,
+
   pub readonly mixed: Position = 0,  // All that comes before this has been returned.
   pub readonly clamped: Size = 0,    // How many samples of the output have been clamped.
   last_end: Position = 0,            // The furthest position at which a track has ended.
@@ -23,9 +26,10 @@ pub type Mixer {
   // The output doesn't run past the last track's end.
   claim if @open.is_empty() { @mixed <= @last_end }
 
-  // No track holds more than `max_lead` frames.
-  claim every track in @open { track.holds_only(@mixed, @mixed + max_lead) }
-  claim every track in @ended { track.holds_only(@mixed, @mixed + max_lead) }
+  // No track holds more than `lead` frames.
+  claim every track in @open { track.holds_only(@mixed, @mixed + @lead) }
+  claim every track in @ended { track.holds_only(@mixed, @mixed + @lead) }
+  claim every method { @lead == old @lead }
 
   // Only mixing moves the output on, and only a track's end can change its length.
   claim every method except [mix_next] { @mixed == old @mixed and @clamped == old @clamped }
@@ -34,7 +38,11 @@ pub type Mixer {
   // Only ending a track stops the mix from waiting for it.
   claim every method except [end_track] { @open.size >= old @open.size }
 
-pub fn Mixer.new() -> Mixer { Mixer {} }
+pub fn Mixer.new() -> Mixer {
+  claim result.lead == max_lead
+
+  Mixer {}
+}
 
 fn Mixer.index_of(self, name: Str) -> Size {
   @open.find_where(track => track.name == name) else fail Refusal.no_such_track
@@ -65,19 +73,17 @@ pub fn Mixer.add_silence(edit self, name: Str, position: Position, length: Frame
 }
 
 pub fn Mixer.add_frames(edit self, name: Str, position: Position, frames: [Frame]) {
-  proved require frames.size <= max_lead
+  proved require frames.size <= @lead
   claim if fails { identical(self, old self) }
-  claim if succeeds { position + frames.size <= @mixed + max_lead }
-  claim if fails :wait(until) {
-    until > @mixed and position + frames.size == until + max_lead
-  }
+  claim if succeeds { position + frames.size <= @mixed + @lead }
+  claim if fails :wait(until) { until > @mixed and position + frames.size == until + @lead }
 
   // The track that the mix needs is never told to wait, so the tracks can't all be waiting.
   claim if position == @mixed { never fails :wait(_) }
 
   index = @index_of(name)
   end = @open[index].end_of_next(position, frames.size)
-  if end > @mixed + max_lead { fail Refusal.wait(until: end - max_lead) }
+  if end > @mixed + @lead { fail Refusal.wait(until: end - @lead) }
   @open[index].add_frames(position, frames)
 }
 
@@ -174,9 +180,12 @@ pub fn Mixer.mix_next(edit self, max_frames: Size) -> Block? {
 
 fn play_all(edit tracks: [Track], start: Position, edit buses: [Bus]) {
   require start + buses.size <= max_position
-  proved require every track in tracks { track.holds_only(start, start + max_lead) }
   claim every i, track in tracks { track.covered == (old tracks)[i].covered }
-  claim every track in tracks { track.holds_only(start + buses.size, start + max_lead) }
+  claim every limit: Int {
+    every i, track in tracks {
+      if (old tracks)[i].holds_only(start, limit) { track.holds_only(start + buses.size, limit) }
+    }
+  }
 
   for edit track in tracks { track.play(start, edit buses) }
 }

@@ -85,8 +85,14 @@ fn model_ready(tracks: [ModelTrack]) -> Int {
 
 // ## Running both
 
+// A block that was told to wait until the audio reaches a position.
+data WaitingBlock { step: Step, until: Position }
+
 type Trial {
-  mixer: Mixer = Mixer.new(),
+  mixer: Mixer,
+  lead: FrameCount,
+  block_size: Size,
+  waiting: Map<Text, WaitingBlock> = Map(),
   tracks: List<ModelTrack> = [],
   output: List<Int> = [],
   clamped: Int = 0,
@@ -112,79 +118,147 @@ fn Trial.tell_mixer(edit self, name: Str, step: Step, at: Position) {
   }
 }
 
-// Returns whether the step should be accepted.
-fn Trial.tell_model(edit self, name: Str, step: Step, at: Position) -> Bool {
+// Fails as the mixer should, if the step is to be refused.
+fn Trial.tell_model(edit self, name: Str, step: Step, at: Position) {
   ready = model_ready(@tracks)
   found = @tracks.find_where(track => track.is_open and track.name == name)
   if step is :open(role, _) {
     in_use = @tracks.count(track => track.is_open or track.frames.size > ready)
-    if found is not none or at < ready or in_use == 32 { return false }
+    if found is not none { fail Refusal.name_taken }
+    if at < ready { fail Refusal.late(ready) }
+    if in_use == 32 { fail Refusal.too_many_tracks }
     @tracks.push(ModelTrack { name, role, frames: List.filled(at, Frame {}) })
-    return true
+    return
   }
 
-  edit track = @tracks[found else return false]
-  is_in_place = if step is :fade(..) | :pan(..) { at >= ready } else { at == track.frames.size }
-  if not is_in_place { return false }
+  edit track = @tracks[found else fail Refusal.no_such_track]
+  if step is :fade(..) | :pan(..) {
+    if at < ready { fail Refusal.late(ready) }
+  } else if at != track.frames.size {
+    fail Refusal.out_of_order(track.frames.size)
+  }
+
   match step {
     :open(..) => panic("that was handled above")
+    :frames(_, _, count) if at + count - ready > @lead => fail Refusal.wait(at + count - @lead)
     :frames(_, frames, count) => track.frames.extend(frames[..count])
     :silence(_, length) => track.frames.grow_by(length, Frame {})
     :fade(_, length, target) => track.fades.push(Change { position: at, length, target })
     :pan(_, target) => track.pans.push(Change { position: at, length: 0, target })
     :end(_) => track.is_open = false
   }
-
-  true
 }
 
-fn Trial.take_step(edit self, name: Str, step: Step, block_size: Size) {
-  covered = @tracks.last_where(track => track.name == name)?.frames.size else 0
-  at: Position = match step {
-    :open(_, ahead) | :fade(ahead, _, _) | :pan(ahead, _) => max(@mixer.mixed + ahead - 1, 0)
-    :frames(aim, _, _) | :silence(aim, _) | :end(aim) => aim.at(covered)
-  }
+// Gives a step to both, takes the audio that it made ready, and returns any refusal.
+fn Trial.send(edit self, name: Str, step: Step, at: Position) -> Refusal? {
+  var refusal: Refusal? = none, expected: Refusal? = none
+  @tell_mixer(name, step, at) catch e { refusal = e }
+  @tell_model(name, step, at) catch e { expected = e }
+  expect refusal == expected
 
-  var was_accepted = true
-  @tell_mixer(name, step, at) catch _ { was_accepted = false }
-  expect was_accepted == @tell_model(name, step, at)
-
-  while @mixer.mix_next(block_size) is some(block) {
+  while @mixer.mix_next(@block_size) is some(block) {
     expect 2 * block.position == @output.size
     for frame in block.frames { @output.extend([Int(frame.left), Int(frame.right)]) }
     @clamped += block.clamped
   }
 
   expect @output.size == 2 * model_ready(@tracks)
+  refusal
 }
 
-test "any interleaving, in blocks of any size, gives the model's output" (
-  steps: List<(Name, Step)>,
-  block_size: Few,
-  level: Fraction,
-  threshold: Threshold,
-  times: [Few; 3],
-) {
+fn Trial.covered(self, name: Str) -> Int {
+  @tracks.last_where(track => track.name == name)?.frames.size else 0
+}
+
+// Sends every waiting block again. Each has to be refused until the audio reaches the position
+// that it was told, and accepted from then on.
+fn Trial.send_waiting_blocks(edit self) {
+  for name, block in copy @waiting {
+    is_due = @output.size >= 2 * block.until
+    refusal = @send(name, block.step, @covered(name))
+    if is_due {
+      expect refusal is none
+      @waiting.swap_remove(name)
+    } else {
+      expect refusal == :wait(block.until)
+    }
+  }
+}
+
+fn Trial.take_step(edit self, name: Str, step: Step) {
+  at: Position = match step {
+    :open(_, ahead) | :fade(ahead, _, _) | :pan(ahead, _) => max(@mixer.mixed + ahead - 1, 0)
+    :frames(aim, _, _) | :silence(aim, _) | :end(aim) => aim.at(@covered(name))
+  }
+
+  match @send(name, step, at) {
+    some(:wait(until)) => @waiting[name] = WaitingBlock { step, until }
+    // The caller has given up on any block that was waiting, and sent something in its place.
+    none if step is :frames(..) | :silence(..) | :end(_) => @waiting.swap_remove(name)
+    else => {}
+  }
+
+  @send_waiting_blocks()
+}
+
+// Ends the tracks, starting with the one that's furthest behind. The mix needs that one, so it
+// can't be left waiting.
+fn Trial.end_all(edit self) {
+  while @tracks.filter(track => track.is_open).min_by(track => track.frames.size)?.name
+      is some(name) {
+    if @waiting.get(name) is some(block) {
+      expect @output.size >= 2 * block.until
+      @send_waiting_blocks()
+    } else {
+      @take_step(name, :end(:on))
+    }
+  }
+}
+
+// The settings of one trial.
+data Setup { block_size: Few, level: Fraction, threshold: Threshold, times: [Few; 3] }
+
+fn compare_with_model(steps: [(Name, Step)], setup: Setup, lead: FrameCount) {
   settings = Ducking {
-    level,
-    threshold,
-    attack: times[0] + 1,
-    hold: times[1],
-    release: times[2] + 1,
+    level: setup.level,
+    threshold: setup.threshold,
+    attack: setup.times[0] + 1,
+    hold: setup.times[1],
+    release: setup.times[2] + 1,
   }
 
-  var trial = Trial {}
+  var trial = Trial { mixer: Mixer { lead }, lead, block_size: setup.block_size + 1 }
   trial.mixer.set_ducking(settings)
-  for i, name in Name.all {
-    trial.take_step(name.name, :open(Role.all[i], 0), block_size + 1)
-  }
-
-  for (name, step) in steps { trial.take_step(name.name, step, block_size + 1) }
-  for name in Name.all { trial.take_step(name.name, :end(:on), block_size + 1) }
+  for i, name in Name.all { trial.take_step(name.name, :open(Role.all[i], 0)) }
+  for (name, step) in steps { trial.take_step(name.name, step) }
+  trial.end_all()
 
   sums = model_sums(trial.tracks, settings)
   expect trial.output == sums.map(sum => sum.clamp(-32768, 32767))
   expect 2 * trial.mixer.final_length() == sums.size
   expect trial.clamped == sums.count(sum => not -32768 <= sum <= 32767)
   expect trial.mixer.clamped == trial.clamped
+}
+
+test "any interleaving, in blocks of any size, gives the model's output" (
+  steps: List<(Name, Step)>,
+  setup: Setup,
+) {
+  compare_with_model(steps, setup, lead: 262_144)
+}
+
+// The lead is just one of the largest blocks, so that tracks often have to wait.
+test "blocks that wait and are sent again give the model's output" (
+  steps: List<(Name, Step)>,
+  setup: Setup,
+) {
+  compare_with_model(steps, setup, lead: 6)
+}
+
+test "tracks that only send samples, in any order, give the model's output" (
+  blocks: List<(Name, [Frame; 6], Few)>,
+  setup: Setup,
+) {
+  steps = blocks.map(((name, frames, count)) => (name, Step.frames(:on, frames, count)))
+  compare_with_model(steps, setup, lead: 6)
 }

@@ -6,6 +6,7 @@ import server/listener { EndReason }
 import ./mixer { Mixer }
 import ./protocol { Command }
 import ./refusal { Refusal }
+import ./units { max_lead }
 
 const max_output_frames = 8192  // in one block
 
@@ -38,7 +39,7 @@ pub fn handle_connection(edit connection: listener.Connection) {
 }
 
 fn run_command(edit mixer: Mixer, command: Command, payload: [u8]) -> Text {
-  proved require payload.size <= protocol.max_payload_size
+  proved require payload.size <= protocol.max_payload_size and mixer.lead == max_lead
 
   match command {
     :open(name, role, channels, start) => mixer.open_track(name, role, channels, start)

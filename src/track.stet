@@ -2,7 +2,7 @@
 import ./bus { Bus, Role }
 import ./envelope { Envelope }
 import ./refusal { Refusal }
-import ./units { Frame, FrameCount, Position, max_lead, max_position, unity }
+import ./units { Frame, FrameCount, Position, max_position, unity }
 
 pub type Channels = mono | stereo
 
@@ -77,8 +77,8 @@ pub fn Track.add_frames(edit self, position: Position, frames: [Frame]) {
 pub fn Track.play(edit self, start: Position, edit buses: [Bus]) {
   require start + buses.size <= max_position
   claim @covered == old @covered
-  claim if (old self).holds_only(start, start + max_lead) {
-    @holds_only(start + buses.size, start + max_lead)
+  claim every limit: Int {
+    if (old self).holds_only(start, limit) { @holds_only(start + buses.size, limit) }
   }
 
   for i in 0..buses.size {
