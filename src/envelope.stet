@@ -38,6 +38,7 @@ pub fn Envelope.new(level: Level) -> Envelope {
 
 // The change mustn't be at a position that `advance_to` has already been given.
 pub fn Envelope.schedule(edit self, change: Change) {
+  claim succeeds == (old @pending.size < max_pending_changes)
   claim if fails { identical(self, old self) }
 
   if @pending.size >= max_pending_changes { fail Refusal.too_many_changes }

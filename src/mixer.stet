@@ -38,10 +38,43 @@ pub type Mixer {
   // Only ending a track stops the mix from waiting for it.
   claim every method except [end_track] { @open.size >= old @open.size }
 
+  // Only samples and silence move a track on.
+  claim every method except [add_frames, add_silence, end_track] {
+    every i, track in old @open {
+      i < @open.size and @open[i].name == track.name and @open[i].covered == track.covered
+    }
+  }
+
+  // A name stands for one open track.
+  claim every j in 0..@open.size {
+    every i in 0..j { @open[i].name != @open[j].name }
+  }
+
+  claim @open.size + @ended.size <= max_tracks
+
 pub fn Mixer.new() -> Mixer {
   claim result.lead == max_lead
 
   Mixer {}
+}
+
+spec fn Mixer.is_open(self, name: Str) -> Bool {
+  any track in @open { track.name == name }
+}
+
+// Whether a track is open, and has got to exactly this position.
+spec fn Mixer.has_reached(self, name: Str, position: Int) -> Bool {
+  any track in @open { track.name == name and track.covered == position }
+}
+
+// Whether all of the mix is as it was, apart from what the named track holds.
+spec fn Mixer.differs_only_in(self, name: Str, before: Mixer) -> Bool {
+  identical(@ended, before.ended)
+    and identical(@ducker, before.ducker)
+    and @open.size == before.open.size
+    and every i, track in before.open {
+      if track.name == name { @open[i].name == name } else { identical(@open[i], track) }
+    }
 }
 
 fn Mixer.index_of(self, name: Str) -> Size {
@@ -57,7 +90,16 @@ fn Mixer.check_not_late(self, position: Position) {
 pub fn Mixer.channels_of(self, name: Str) -> Channels { @open[@index_of(name)].channels }
 
 pub fn Mixer.open_track(edit self, name: Str, role: Role, channels: Channels, start: Position) {
+  claim succeeds
+    == (not (old self).is_open(name)
+      and start >= @mixed
+      and old @open.size + @ended.size < max_tracks)
   claim if fails { identical(self, old self) }
+  claim if succeeds {
+    identical(@open, old @open + [Track.new(name, role, channels, start)])
+      and identical(@ended, old @ended)
+      and identical(@ducker, old @ducker)
+  }
 
   if @open.any(track => track.name == name) { fail Refusal.name_taken }
   @check_not_late(start)
@@ -66,7 +108,11 @@ pub fn Mixer.open_track(edit self, name: Str, role: Role, channels: Channels, st
 }
 
 pub fn Mixer.add_silence(edit self, name: Str, position: Position, length: FrameCount) {
+  claim succeeds == ((old self).has_reached(name, position) and position + length <= max_position)
   claim if fails { identical(self, old self) }
+  claim if succeeds {
+    @has_reached(name, position + length) and @differs_only_in(name, old self)
+  }
 
   index = @index_of(name)
   @open[index].add_silence(position, length)
@@ -75,7 +121,19 @@ pub fn Mixer.add_silence(edit self, name: Str, position: Position, length: Frame
 pub fn Mixer.add_frames(edit self, name: Str, position: Position, frames: [Frame]) {
   proved require frames.size <= @lead
   claim if fails { identical(self, old self) }
-  claim if succeeds { position + frames.size <= @mixed + @lead }
+  claim succeeds
+    == ((old self).has_reached(name, position)
+      and position + frames.size <= min(@mixed + @lead, max_position))
+  claim if succeeds {
+    @has_reached(name, position + frames.size) and @differs_only_in(name, old self)
+  }
+
+  // A block that's in order is told to wait if it's too far ahead, and until it no longer is.
+  claim if (old self).has_reached(name, position)
+      and @mixed + @lead < position + frames.size <= max_position {
+    fails :wait(_)
+  }
+
   claim if fails :wait(until) { until > @mixed and position + frames.size == until + @lead }
 
   // The track that the mix needs is never told to wait, so the tracks can't all be waiting.
@@ -90,9 +148,14 @@ pub fn Mixer.add_frames(edit self, name: Str, position: Position, frames: [Frame
 // The caller says where the track ends, so that a block that was refused can't go unnoticed.
 pub fn Mixer.end_track(edit self, name: Str, position: Position) {
   claim if succeeds { @last_end == max(old @last_end, position) } else { identical(self, old self) }
-  claim if succeeds {
-    any track in old @open { track.name == name and track.covered == position }
+  claim succeeds == (old self).has_reached(name, position)
+
+  // The other tracks stay open, just as they were.
+  claim every i, track in old @open {
+    if succeeds and track.name == name { identical(@open, (old @open).without(i)) }
   }
+
+  claim identical(@ducker, old @ducker)
 
   index = @index_of(name)
   @open[index].check_in_order(position)
@@ -114,6 +177,10 @@ pub fn Mixer.final_length(self) -> Position {
 
 pub fn Mixer.change_volume(edit self, name: Str, change: Change) {
   claim if succeeds { change.position >= @mixed } else { identical(self, old self) }
+  claim @differs_only_in(name, old self)
+  claim if (old self).is_open(name) and change.position >= @mixed {
+    succeeds or fails :too_many_changes
+  }
 
   index = @index_of(name)
   @check_not_late(change.position)
@@ -122,6 +189,10 @@ pub fn Mixer.change_volume(edit self, name: Str, change: Change) {
 
 pub fn Mixer.change_pan(edit self, name: Str, change: Change) {
   claim if succeeds { change.position >= @mixed } else { identical(self, old self) }
+  claim @differs_only_in(name, old self)
+  claim if (old self).is_open(name) and change.position >= @mixed {
+    succeeds or fails :too_many_changes
+  }
 
   index = @index_of(name)
   @check_not_late(change.position)
@@ -130,7 +201,9 @@ pub fn Mixer.change_pan(edit self, name: Str, change: Change) {
 
 // The settings are for the whole mix, so they're late once any of it has been returned.
 pub fn Mixer.set_ducking(edit self, settings: Ducking) {
-  claim if succeeds { @mixed == 0 } else { identical(self, old self) }
+  claim succeeds == (@mixed == 0)
+  claim if succeeds { @ducker == Ducker.new(settings) } else { identical(self, old self) }
+  claim identical(@open, old @open) and identical(@ended, old @ended)
 
   @check_not_late(0)
   @ducker = Ducker.new(settings)
@@ -180,7 +253,10 @@ pub fn Mixer.mix_next(edit self, max_frames: Size) -> Block? {
 
 fn play_all(edit tracks: [Track], start: Position, edit buses: [Bus]) {
   require start + buses.size <= max_position
-  claim every i, track in tracks { track.covered == (old tracks)[i].covered }
+  claim every i, track in tracks {
+    track.name == (old tracks)[i].name and track.covered == (old tracks)[i].covered
+  }
+
   claim every limit: Int {
     every i, track in tracks {
       if (old tracks)[i].holds_only(start, limit) { track.holds_only(start + buses.size, limit) }
