@@ -53,7 +53,7 @@ pub type Mixer {
   claim @open.size + @ended.size <= max_tracks
 
 pub fn Mixer.new() -> Mixer {
-  claim result.lead == max_lead
+  claim result.lead == max_lead and result.mixed == 0 and result.clamped == 0
 
   Mixer {}
 }
@@ -168,6 +168,7 @@ pub fn Mixer.end_track(edit self, name: Str, position: Position) {
 pub fn Mixer.final_length(self) -> Position {
   claim succeeds == @open.is_empty()
   claim if succeeds { result == @last_end }
+  claim if succeeds and @is_caught_up() { result == @mixed }
 
   if @open.first() is some(track) { fail Refusal.still_open(track.name) }
   @last_end
@@ -214,6 +215,15 @@ pub fn Mixer.set_ducking(edit self, settings: Ducking) {
 // The position up to which everything is known.
 fn Mixer.ready(self) -> Position { @open.min_by(track => track.covered)?.covered else @last_end }
 
+// The mix only stops for a track that it needs, or exactly at the last track's end.
+pub spec fn Mixer.is_caught_up(self) -> Bool {
+  if @open.is_empty() {
+    @mixed == @last_end
+  } else {
+    any track in @open { track.covered == @mixed }
+  }
+}
+
 // Mixes the next stretch, or returns none if it isn't known yet.
 pub fn Mixer.mix_next(edit self, max_frames: Size) -> Block? {
   require max_frames > 0
@@ -228,13 +238,8 @@ pub fn Mixer.mix_next(edit self, max_frames: Size) -> Block? {
   claim if result is some(block) { 1 <= block.frames.size <= max_frames }
   claim @clamped == old @clamped + (result?.clamped else 0)
 
-  // The mix only stops for a track that it needs, or exactly at the last track's end.
-  claim (result is none)
-    == if @open.is_empty() {
-      old @mixed == @last_end
-    } else {
-      any track in @open { track.covered == old @mixed }
-    }
+  claim (result is none) == (old self).is_caught_up()
+  claim if result is none { identical(self, old self) }
 
   start = @mixed
   end: Position = min(@ready(), start + max_frames)

@@ -107,6 +107,8 @@ pub fn decode_frames(payload: [u8], channels: Channels) -> List<Frame> {
 
 // ## Replies
 
+pub fn done_line(length: Position, clamped: Size) -> Text { "done {length} {clamped}\n" }
+
 pub fn refusal_line(refusal: Refusal) -> Text {
   match refusal {
     :wait(until) => "wait {until}\n"

@@ -4,6 +4,7 @@ import net
 import tasks
 import server/listener { EndReason }
 import ./mixer { Mixer }
+import ./output { Block }
 import ./protocol { Command }
 import ./refusal { Refusal }
 import ./units { max_lead }
@@ -18,9 +19,30 @@ pub const options: listener.Options = listener.Options {
   memory_per_connection: 64 << 20,  // A mix with every track full was measured at 55 MiB.
 }
 
+// What the blocks that this connection has sent add up to.
+spec fn frames_sent() -> Int { send_block.calls.sum(call => call.result?.frames else 0) }
+
+spec fn clamped_sent() -> Int { send_block.calls.sum(call => call.result?.clamped else 0) }
+
 pub fn handle_connection(edit connection: listener.Connection) {
+  // The audio is sent in order from position 0, with no gap and no repeat.
+  claim before send_block(_, block) {
+    block.position == frames_sent() and 1 <= block.frames.size <= 8192
+  }
+
+  claim never uses protocol.encode_block except [send_block]
+
+  // `done` gives just as many frames, and clamped samples, as have been sent.
+  claim before protocol.done_line(length, clamped) {
+    length == frames_sent() and clamped == clamped_sent()
+  }
+
   var mixer = Mixer.new()
   loop {
+    // All that can be mixed has been sent, before the next command is read.
+    invariant mixer.is_caught_up()
+    invariant mixer.mixed == frames_sent() and mixer.clamped == clamped_sent()
+
     connection.mark_idle()
     line = connection.read_line(protocol.max_line_size)
 
@@ -51,7 +73,7 @@ fn run_command(edit mixer: Mixer, command: Command, payload: [u8]) -> Text {
     :pan(name, change) => mixer.change_pan(name, change)
     :duck(settings) => mixer.set_ducking(settings)
     :end(name, position) => mixer.end_track(name, position)
-    :finish => return "done {mixer.final_length()} {mixer.clamped}\n"
+    :finish => return protocol.done_line(mixer.final_length(), mixer.clamped)
   }
 
   "ok\n"
@@ -59,10 +81,37 @@ fn run_command(edit mixer: Mixer, command: Command, payload: [u8]) -> Text {
 
 // One line can declare days of silence, so this holds a block at a time and lets other mixes run.
 fn send_ready_audio(edit connection: listener.Connection, edit mixer: Mixer) {
+  claim before send_block(_, block) { block.position == old mixer.mixed + frames_sent() }
+  claim if succeeds {
+    mixer.is_caught_up()
+      and mixer.mixed == old mixer.mixed + frames_sent()
+      and mixer.clamped == old mixer.clamped + clamped_sent()
+  }
+
   while mixer.mix_next(max_output_frames) is some(block) {
-    connection.send(protocol.encode_block(block))
+    invariant mixer.mixed == old mixer.mixed + frames_sent()
+    invariant mixer.clamped == old mixer.clamped + clamped_sent()
+
+    _ = send_block(edit connection, block)
     if not tasks.yield_now() { fail EndReason.aborted }
   }
+}
+
+data Sent { frames: Size, clamped: Size }
+
+// The result is only for the claims, which add it up.
+fn send_block(edit connection: listener.Connection, block: Block) -> Sent {
+  claim listener.Connection.send.calls.size <= 1
+  claim if succeeds {
+    result.frames == block.frames.size
+      and result.clamped == block.clamped
+      and any listener.Connection.send(_, bytes) returned _ {
+        bytes == protocol.encode_block(block)
+      }
+  }
+
+  connection.send(protocol.encode_block(block))
+  Sent { frames: block.frames.size, clamped: block.clamped }
 }
 
 // The listener calls this whenever a connection ends, unless handle_connection returned normally.
