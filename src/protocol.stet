@@ -91,8 +91,31 @@ fn parse_change(position: Str, length: FrameCount, target: Level) -> Change? {
   Change { position: try parse_position(position), length, target }
 }
 
+// The signed 16-bit little-endian sample that has this many others before it.
+spec fn nth_sample(bytes: [u8], n: Int) -> Int {
+  bits = (bytes.get(2 * n) else 0) + 256 * (bytes.get(2 * n + 1) else 0)
+  if bits < 32768 { bits } else { bits - 65536 }
+}
+
+spec fn is_stereo_for(bytes: [u8], frames: [Frame]) -> Bool {
+  bytes.size == 4 * frames.size and every i, frame in frames {
+    frame.left == nth_sample(bytes, 2 * i) and frame.right == nth_sample(bytes, 2 * i + 1)
+  }
+}
+
 // A mono sample is heard on both sides.
+spec fn is_mono_for(bytes: [u8], frames: [Frame]) -> Bool {
+  bytes.size == 2 * frames.size and every i, frame in frames {
+    frame.left == nth_sample(bytes, i) and frame.right == frame.left
+  }
+}
+
 pub fn decode_frames(payload: [u8], channels: Channels) -> List<Frame> {
+  claim succeeds == (payload.size % (if channels is :mono { 2 } else { 4 }) == 0)
+  claim if succeeds {
+    if channels is :mono { is_mono_for(payload, result) } else { is_stereo_for(payload, result) }
+  }
+
   frame_size = match channels {
     :mono => 2
     :stereo => 4
@@ -125,8 +148,13 @@ pub fn refusal_line(refusal: Refusal) -> Text {
 }
 
 pub fn encode_block(block: Block) -> List<u8> {
+  spec line = "audio {block.position} {4 * block.frames.size} {block.clamped}\n".bytes
+  claim line.is_prefix_of(result) and is_stereo_for(result[line.size..], block.frames)
+
   var bytes = copy "audio {block.position} {4 * block.frames.size} {block.clamped}\n".bytes
-  for frame in block.frames {
+  for i, frame in block.frames {
+    invariant line.is_prefix_of(bytes) and is_stereo_for(bytes[line.size..], block.frames[..i])
+
     bytes.put_le16(u16.wrap(frame.left))  // two's complement
     bytes.put_le16(u16.wrap(frame.right))
   }
