@@ -31,6 +31,10 @@ pub type Mixer {
   claim every track in @ended { track.holds_only(@mixed, @mixed + @lead) }
   claim every method { @lead == old @lead }
 
+  // No instruction begins before the mix gets to it.
+  claim every track in @open { track.can_play_from(@mixed) }
+  claim every track in @ended { track.can_play_from(@mixed) }
+
   // Only mixing moves the output on, and only a track's end can change its length.
   claim every method except [mix_next] { @mixed == old @mixed and @clamped == old @clamped }
   claim every method except [end_track] { @last_end == old @last_end }
@@ -258,6 +262,8 @@ pub fn Mixer.mix_next(edit self, max_frames: Size) -> Block? {
 
 fn play_all(edit tracks: [Track], start: Position, edit buses: [Bus]) {
   require start + buses.size <= max_position
+  proved require every track in tracks { track.can_play_from(start) }
+  claim every track in tracks { track.can_play_from(start + buses.size) }
   claim every i, track in tracks {
     track.name == (old tracks)[i].name and track.covered == (old tracks)[i].covered
   }

@@ -35,6 +35,11 @@ pub spec fn Track.holds_only(self, from: Int, to: Int) -> Bool {
   @frames.is_empty() or (from <= @frames_start and @frames_start + @frames.size <= to)
 }
 
+// Whether no volume or pan after this position has begun.
+pub spec fn Track.can_play_from(self, position: Int) -> Bool {
+  @volume.can_play_from(position) and @pan.can_play_from(position)
+}
+
 // ## Supplying
 
 pub fn Track.check_in_order(self, position: Position) {
@@ -76,6 +81,8 @@ pub fn Track.add_frames(edit self, position: Position, frames: [Frame]) {
 // Adds the stretch that begins at `start` to `buses`, and forgets it.
 pub fn Track.play(edit self, start: Position, edit buses: [Bus]) {
   require start + buses.size <= max_position
+  proved require @can_play_from(start)
+  claim @can_play_from(start + buses.size)
   claim @covered == old @covered
   claim every limit: Int {
     if (old self).holds_only(start, limit) { @holds_only(start + buses.size, limit) }
