@@ -1,11 +1,14 @@
 // A level that changes at exact positions, such as a track's volume.
 import ./refusal { Refusal }
-import ./units { FrameCount, Level, Position, max_position }
+import ./units { FrameCount, Level, Position, max_position, unity }
 
 pub const max_pending_changes = 4096
 
 // From `position`, the level moves in a straight line to `target`, over `length` frames.
 pub data Change { position: Position, length: FrameCount, target: Level }
+
+pub type VolumeChange = Change where it.target >= 0
+pub type PanChange = Change where it.target <= unity
 
 // The level that a change gives a position, if the level was `from` when it began.
 pub spec fn Change.line_at(self, from: Int, position: Int) -> Int {
@@ -56,6 +59,18 @@ spec fn is_in_order(changes: [Change]) -> Bool {
 
 // Each change that has begun by `position` takes over from the level that the one before it gave.
 spec fn level_after(from: Int, current: Change, pending: [Change], position: Int) -> Int {
+  claim every low: Int {
+    if from >= low and current.target >= low and pending.all(change => change.target >= low) {
+      result >= low
+    }
+  }
+
+  claim every high: Int {
+    if from <= high and current.target <= high and pending.all(change => change.target <= high) {
+      result <= high
+    }
+  }
+
   if pending.is_empty() or pending[0].position > position { return current.line_at(from, position) }
   level_after(current.line_at(from, pending[0].position), pending[0], pending[1..], position)
 }
@@ -68,6 +83,12 @@ pub spec fn Envelope.level_at(self, position: Int) -> Int {
 // Whether no change after this position has begun.
 pub spec fn Envelope.can_play_from(self, position: Int) -> Bool {
   @current.change.position <= position
+}
+
+pub spec fn Envelope.stays_within(self, low: Int, high: Int) -> Bool {
+  low <= @current.from <= high
+    and low <= @current.change.target <= high
+    and every change in @pending { low <= change.target <= high }
 }
 
 pub spec fn Envelope.has_room(self) -> Bool { @pending.size < max_pending_changes }
@@ -149,12 +170,24 @@ pub fn Envelope.advance_to(edit self, position: Position) -> Level {
   proved require @can_play_from(position)
   claim @can_play_from(position)
   claim result == (old self).level_at(position)
+  claim every low: Level {
+    every high: Level {
+      if (old self).stays_within(low, high) { @stays_within(low, high) and low <= result <= high }
+    }
+  }
+
   claim every later in position..=max_position { @level_at(later) == (old self).level_at(later) }
 
   while @pending.first() is some(change) and change.position <= position {
     invariant @can_play_from(position)
     invariant every later in position..=max_position {
       @level_at(later) == (old self).level_at(later)
+    }
+
+    invariant every low: Level {
+      every high: Level {
+        if (old self).stays_within(low, high) { @stays_within(low, high) }
+      }
     }
 
     invariant is_in_order(@pending.items())

@@ -1,7 +1,7 @@
 // One mix: its tracks, and how far it has got. Nothing here waits or uses a port.
 import ./bus { Bus, Role }
 import ./ducking { Ducker, Ducking }
-import ./envelope { Change }
+import ./envelope { PanChange, VolumeChange }
 import ./output { Block }
 import ./refusal { Refusal }
 import ./track { Channels, Track }
@@ -180,7 +180,7 @@ pub fn Mixer.final_length(self) -> Position {
 
 // ## Instructions
 
-pub fn Mixer.change_volume(edit self, name: Str, change: Change) {
+pub fn Mixer.change_volume(edit self, name: Str, change: VolumeChange) {
   claim if succeeds { change.position >= @mixed } else { identical(self, old self) }
   claim @differs_only_in(name, old self)
   claim if (old self).is_open(name) and change.position >= @mixed {
@@ -189,10 +189,10 @@ pub fn Mixer.change_volume(edit self, name: Str, change: Change) {
 
   index = @index_of(name)
   @check_not_late(change.position)
-  @open[index].volume.schedule(change)
+  @open[index].change_volume(change)
 }
 
-pub fn Mixer.change_pan(edit self, name: Str, change: Change) {
+pub fn Mixer.change_pan(edit self, name: Str, change: PanChange) {
   claim if succeeds { change.position >= @mixed } else { identical(self, old self) }
   claim @differs_only_in(name, old self)
   claim if (old self).is_open(name) and change.position >= @mixed {
@@ -201,7 +201,7 @@ pub fn Mixer.change_pan(edit self, name: Str, change: Change) {
 
   index = @index_of(name)
   @check_not_late(change.position)
-  @open[index].pan.schedule(change)
+  @open[index].change_pan(change)
 }
 
 // The settings are for the whole mix, so they're late once any of it has been returned.

@@ -1,6 +1,7 @@
 // Compares the Mixer with a slow model, which keeps every track whole and works out each position
 // from the start. The model calls none of the mixer's code.
 import ./ducking { Fraction, Threshold }
+import ./envelope { Change }
 
 type Few = Int where 0 <= it <= 6
 type Name = a | b | c

@@ -1,7 +1,7 @@
 // The text and bytes that are sent each way. README.md describes them.
 import ./bus { Role }
 import ./ducking { Ducking, Hold, Slope, Threshold }
-import ./envelope { Change }
+import ./envelope { Change, PanChange, VolumeChange }
 import ./output { Block }
 import ./refusal { Refusal }
 import ./track { Channels }
@@ -21,8 +21,8 @@ pub type Command =
   | open(name: Text, role: Role, channels: Channels, start: Position)
   | samples(name: Text, position: Position, size: PayloadSize)
   | silence(name: Text, position: Position, length: FrameCount)
-  | volume(name: Text, change: Change)
-  | pan(name: Text, change: Change)
+  | volume(name: Text, change: VolumeChange)
+  | pan(name: Text, change: PanChange)
   | duck(Ducking)
   | end(name: Text, position: Position)
   | finish
@@ -30,6 +30,8 @@ pub type Command =
 // ## Commands
 
 pub fn parse_command(line: [u8]) -> Command? {
+  claim never panics
+
   match (try line.utf8()).words().list() {
     ["open", name, role, channels, start] => :open(
       try parse_name(name),

@@ -62,6 +62,7 @@ pub fn handle_connection(edit connection: listener.Connection) {
 
 fn run_command(edit mixer: Mixer, command: Command, payload: [u8]) -> Text {
   proved require payload.size <= protocol.max_payload_size and mixer.lead == max_lead
+  claim never panics
   claim if fails { identical(mixer, old mixer) }
 
   match command {

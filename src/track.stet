@@ -1,6 +1,6 @@
 // One track of a mix: what it has supplied that hasn't been played yet.
 import ./bus { Bus, Role }
-import ./envelope { Envelope }
+import ./envelope { Envelope, PanChange, VolumeChange }
 import ./refusal { Refusal }
 import ./units { Frame, FrameCount, Position, max_position, unity }
 
@@ -11,8 +11,8 @@ pub type Track {
   role: Role,
   pub readonly channels: Channels,
   pub readonly covered: Position,  // All that comes before this is known.
-  pub volume: Envelope = Envelope.new(unity),
-  pub pan: Envelope = Envelope.new(0),
+  pub readonly volume: Envelope = Envelope.new(unity),
+  pub readonly pan: Envelope = Envelope.new(0),
 
   // The frames from `frames_start` on. The track is silent on both sides of them, so a long
   // silence takes no memory.
@@ -20,6 +20,7 @@ pub type Track {
   frames_start: Position = 0,
 }
   claim @frames_start + @frames.size <= @covered
+  claim @volume.stays_within(0, 4 * unity) and @pan.stays_within(-unity, unity)
 
 // A track is silent before its `start`.
 pub fn Track.new(name: Str, role: Role, channels: Channels, start: Position) -> Track {
@@ -74,6 +75,20 @@ pub fn Track.add_frames(edit self, position: Position, frames: [Frame]) {
   if @frames.is_empty() { @frames_start = position }
   while @frames_start + @frames.size < position { @frames.push_back(Frame {}) }
   for frame in frames { @frames.push_back(frame) }
+}
+
+// ## Instructions
+
+pub fn Track.change_volume(edit self, change: VolumeChange) {
+  proved require @can_play_from(change.position)
+
+  @volume.schedule(change)
+}
+
+pub fn Track.change_pan(edit self, change: PanChange) {
+  proved require @can_play_from(change.position)
+
+  @pan.schedule(change)
 }
 
 // ## Playing

@@ -16,7 +16,10 @@ pub data Frame { left: i16 = 0, right: i16 = 0 }
 // Levels are in millionths, so this is the one that leaves a sample as it is.
 pub const unity = 1_000_000
 
-// A volume, which is never negative, or a pan, which goes from -unity (left) to unity (right).
+pub type Volume = Int where 0 <= it <= 4 * unity
+pub type Pan = Int where -unity <= it <= unity  // from left to right
+
+// A volume or a pan.
 pub type Level = Int where -unity <= it <= 4 * unity
 
 // A frame that's still being mixed, and so may not fit in 16 bits.
