@@ -5,9 +5,7 @@ import ./envelope { PanChange, VolumeChange }
 import ./output { Block }
 import ./refusal { Refusal }
 import ./track { Channels, Track }
-import ./units { Frame, FrameCount, Position, max_lead, max_position }
-
-pub const max_tracks = 32  // counting those that have ended, until they've been mixed
+import ./units { Frame, FrameCount, Position, max_lead, max_position, max_tracks }
 
 pub type Mixer {
   // How far past `mixed` a track's samples may reach. Only tests make it shorter.
@@ -22,6 +20,8 @@ pub type Mixer {
 }
   // Nothing has been mixed that an open track has yet to cover.
   claim every track in @open { @mixed <= track.covered }
+
+  claim @clamped <= 2 * @mixed
 
   // The output doesn't run past the last track's end.
   claim if @open.is_empty() { @mixed <= @last_end }
@@ -231,6 +231,7 @@ pub spec fn Mixer.is_caught_up(self) -> Bool {
 // Mixes the next stretch, or returns none if it isn't known yet.
 pub fn Mixer.mix_next(edit self, max_frames: Size) -> Block? {
   require max_frames > 0
+  claim never panics
 
   // Each block starts where the one before it ended.
   claim if result is some(block) {
@@ -263,6 +264,12 @@ pub fn Mixer.mix_next(edit self, max_frames: Size) -> Block? {
 fn play_all(edit tracks: [Track], start: Position, edit buses: [Bus]) {
   require start + buses.size <= max_position
   proved require every track in tracks { track.can_play_from(start) }
+  proved require every bus in buses { bus.inputs.size + tracks.size <= max_tracks }
+  claim never panics
+  claim every i, bus in buses {
+    bus.inputs == (old buses)[i].inputs + (old tracks).map(track => track.input_at(start + i))
+  }
+
   claim every track in tracks { track.can_play_from(start + buses.size) }
   claim every i, track in tracks {
     track.name == (old tracks)[i].name and track.covered == (old tracks)[i].covered
@@ -274,5 +281,12 @@ fn play_all(edit tracks: [Track], start: Position, edit buses: [Bus]) {
     }
   }
 
-  for edit track in tracks { track.play(start, edit buses) }
+  for done, edit track in tracks {
+    invariant every i, bus in buses {
+      bus.inputs
+        == (old buses)[i].inputs + (old tracks)[..done].map(each => each.input_at(start + i))
+    }
+
+    track.play(start, edit buses)
+  }
 }

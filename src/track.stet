@@ -1,8 +1,8 @@
 // One track of a mix: what it has supplied that hasn't been played yet.
-import ./bus { Bus, Role }
+import ./bus { Bus, Input, Role }
 import ./envelope { Envelope, PanChange, VolumeChange }
 import ./refusal { Refusal }
-import ./units { Frame, FrameCount, Position, max_position, unity }
+import ./units { Frame, FrameCount, Position, max_position, max_tracks, unity }
 
 pub type Channels = mono | stereo
 
@@ -29,6 +29,15 @@ pub fn Track.new(name: Str, role: Role, channels: Channels, start: Position) -> 
 
 fn Track.frame_at(self, position: Position) -> Frame {
   @frames.get(position - @frames_start) else Frame {}
+}
+
+pub spec fn Track.input_at(self, position: Position) -> Input {
+  Input {
+    role: @role,
+    frame: @frame_at(position),
+    volume: @volume.level_at(position),
+    pan: @pan.level_at(position),
+  }
 }
 
 // Whether all the frames that are in memory lie between two positions.
@@ -97,6 +106,18 @@ pub fn Track.change_pan(edit self, change: PanChange) {
 pub fn Track.play(edit self, start: Position, edit buses: [Bus]) {
   require start + buses.size <= max_position
   proved require @can_play_from(start)
+  proved require every bus in buses { bus.inputs.size < max_tracks }
+  claim never panics
+
+  // Each position gets its own frame, volume and pan, and what's still to come isn't disturbed.
+  claim every i, bus in buses {
+    bus.inputs == (old buses)[i].inputs + [(old self).input_at(start + i)]
+  }
+
+  claim every later in start + buses.size..max_position {
+    @input_at(later) == (old self).input_at(later)
+  }
+
   claim @can_play_from(start + buses.size)
   claim @covered == old @covered
   claim every limit: Int {
@@ -104,8 +125,22 @@ pub fn Track.play(edit self, start: Position, edit buses: [Bus]) {
   }
 
   for i in 0..buses.size {
+    invariant every j in 0..i {
+      buses[j].inputs == (old buses)[j].inputs + [(old self).input_at(start + j)]
+    }
+
+    invariant every j in i..buses.size { buses[j].inputs == (old buses)[j].inputs }
+    invariant every later in start + i..max_position {
+      @input_at(later) == (old self).input_at(later)
+    }
+
     at = start + i
-    buses[i].add(@role, @frame_at(at), @volume.advance_to(at), @pan.advance_to(at))
+    buses[i].add(Input {
+      role: @role,
+      frame: @frame_at(at),
+      volume: @volume.advance_to(at),
+      pan: @pan.advance_to(at),
+    })
   }
 
   @forget_before(start + buses.size)
