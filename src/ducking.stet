@@ -18,15 +18,105 @@ pub data Ducking {
 // A full dip has this many steps, so that both the attack and the release take whole steps.
 fn Ducking.full_depth(self) -> Int { @attack * @release }
 
-pub type Ducker { pub readonly settings: Ducking, depth: Size = 0, hold_left: Hold = 0 }
-  claim @depth <= @settings.full_depth()
+// ## What the level should be
+// `loud` says, for each frame since the mix began, whether a voice was over the threshold.
 
-pub fn Ducker.new(settings: Ducking) -> Ducker { Ducker { settings } }
+// A voice is active on a loud frame, and for `hold` frames after it.
+spec fn Ducking.is_active(self, loud: [Bool], position: Int) -> Bool {
+  any at in 0..loud.size { loud[at] and at <= position <= at + @hold }
+}
+
+spec fn Ducking.depth_after(self, loud: [Bool]) -> Int {
+  claim 0 <= result <= @attack * @release
+
+  if loud.is_empty() { return 0 }
+  before = @depth_after(loud[..loud.size - 1])
+  if @is_active(loud, loud.size - 1) {
+    min(before + @release, @attack * @release)
+  } else {
+    max(before - @attack, 0)
+  }
+}
+
+// The background's level on the last of those frames.
+pub spec fn Ducking.level_after(self, loud: [Bool]) -> Int {
+  unity - (unity - @level) * @depth_after(loud) / (@attack * @release)
+}
+
+// Once a voice has been active for the attack time, the background is all the way down.
+pub proof fn dips_in_time(settings: Ducking, loud: [Bool]) {
+  require every position in loud.size - settings.attack..loud.size {
+    settings.is_active(loud, position)
+  }
+
+  claim settings.level_after(loud) == settings.level
+
+  dips_steadily(settings, loud, settings.attack)
+}
+
+// After the hold and release times with no loud frame, or if there has never been one, the
+// background is at its full volume.
+pub proof fn comes_back_in_time(settings: Ducking, loud: [Bool]) {
+  require every at, is_loud in loud {
+    if is_loud { at < loud.size - settings.hold - settings.release }
+  }
+
+  claim settings.level_after(loud) == unity
+
+  rises_steadily(settings, loud, settings.release)
+}
+
+proof fn dips_steadily(settings: Ducking, loud: [Bool], frames: Int) {
+  require 0 <= frames <= settings.attack
+  require every position in loud.size - frames..loud.size { settings.is_active(loud, position) }
+  decreases frames
+  claim settings.depth_after(loud) >= frames * settings.release
+
+  if frames > 0 { dips_steadily(settings, loud[..loud.size - 1], frames - 1) }
+}
+
+proof fn rises_steadily(settings: Ducking, loud: [Bool], frames: Int) {
+  require 0 <= frames <= settings.release
+  require every at, is_loud in loud {
+    if is_loud { at < loud.size - settings.hold - frames }
+  }
+
+  decreases frames
+  claim settings.depth_after(loud) <= (settings.release - frames) * settings.attack
+
+  if frames > 0 and not loud.is_empty() {
+    rises_steadily(settings, loud[..loud.size - 1], frames - 1)
+  }
+}
+
+// ## Working it out
+
+pub type Ducker {
+  pub readonly settings: Ducking,
+  depth: Size = 0,
+  hold_left: Hold = 0,
+  pub readonly loud: ProofOnly<List<Bool>> = proof_only([]),
+}
+  claim @depth <= @settings.full_depth()
+  claim @depth == @settings.depth_after(@loud)
+
+  // `hold_left` counts the frames to come in which a voice will still be active.
+  claim every ahead: Hold {
+    (ahead < @hold_left) == @settings.is_active(@loud, @loud.size + ahead)
+  }
+
+pub fn Ducker.new(settings: Ducking) -> Ducker {
+  claim result.settings == settings and result.loud.is_empty()
+
+  Ducker { settings }
+}
 
 // Returns the background's level for the next frame. `voice_peak` is that frame's loudest voice
 // sample, times its volume.
 pub fn Ducker.step(edit self, voice_peak: Int) -> Fraction {
   claim @settings == old @settings
+  claim @loud == old @loud + [voice_peak > @settings.threshold * unity]
+  claim result == @settings.level_after(@loud)
 
   // The background is never turned up, or dipped further than was asked.
   claim @settings.level <= result <= unity
@@ -39,6 +129,7 @@ pub fn Ducker.step(edit self, voice_peak: Int) -> Fraction {
 
   is_loud = voice_peak > @settings.threshold * unity
   is_active = is_loud or @hold_left > 0
+  @loud = proof_only(@loud + [is_loud])
   @hold_left = if is_loud { @settings.hold } else { max(@hold_left - 1, 0) }
   @depth = if is_active {
     min(@depth + @settings.release, @settings.full_depth())
