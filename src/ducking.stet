@@ -111,12 +111,18 @@ pub fn Ducker.new(settings: Ducking) -> Ducker {
   Ducker { settings }
 }
 
+// The background's level at a position that `step` has been given.
+pub spec fn Ducker.level_at(self, position: Int) -> Int {
+  @settings.level_after(@loud[..(position + 1).clamp(0, @loud.size)])
+}
+
 // Returns the background's level for the next frame. `voice_peak` is that frame's loudest voice
 // sample, times its volume.
 pub fn Ducker.step(edit self, voice_peak: Int) -> Fraction {
   claim @settings == old @settings
   claim @loud == old @loud + [voice_peak > @settings.threshold * unity]
-  claim result == @settings.level_after(@loud)
+  claim result == @level_at(old @loud.size)
+  claim every earlier in 0..old @loud.size { @level_at(earlier) == (old self).level_at(earlier) }
 
   // The background is never turned up, or dipped further than was asked.
   claim @settings.level <= result <= unity

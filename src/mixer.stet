@@ -1,11 +1,11 @@
 // One mix: its tracks, and how far it has got. Nothing here waits or uses a port.
-import ./bus { Bus, Role }
+import ./bus { Bus, Input, Role, Side, exact_sum, has_loud_voice }
 import ./ducking { Ducker, Ducking }
 import ./envelope { PanChange, VolumeChange }
-import ./output { Block }
+import ./output { Block, is_clamped_from, overloud_sides }
 import ./refusal { Refusal }
 import ./track { Channels, Track }
-import ./units { Frame, FrameCount, Position, max_lead, max_position, max_tracks }
+import ./units { Frame, FrameCount, Position, Sum, max_lead, max_position, max_tracks }
 
 pub type Mixer {
   // How far past `mixed` a track's samples may reach. Only tests make it shorter.
@@ -22,6 +22,9 @@ pub type Mixer {
   claim every track in @open { @mixed <= track.covered }
 
   claim @clamped <= 2 * @mixed
+
+  // The ducking has heard every frame of the output, once.
+  claim @ducker.loud.size == @mixed
 
   // The output doesn't run past the last track's end.
   claim if @open.is_empty() { @mixed <= @last_end }
@@ -228,6 +231,16 @@ pub spec fn Mixer.is_caught_up(self) -> Bool {
   }
 }
 
+// What each track plays at a position that hasn't been mixed yet.
+spec fn Mixer.inputs_at(self, position: Position) -> [Input] {
+  @open.map(track => track.input_at(position)) + @ended.map(track => track.input_at(position))
+}
+
+// One side of the output at a position, before it's clamped. `ducker` has heard that position.
+spec fn Mixer.sum_at(self, position: Position, side: Side, ducker: Ducker) -> Int {
+  exact_sum(@inputs_at(position), side, ducker.level_at(position))
+}
+
 // Mixes the next stretch, or returns none if it isn't known yet.
 pub fn Mixer.mix_next(edit self, max_frames: Size) -> Block? {
   require max_frames > 0
@@ -243,6 +256,30 @@ pub fn Mixer.mix_next(edit self, max_frames: Size) -> Block? {
   claim if result is some(block) { 1 <= block.frames.size <= max_frames }
   claim @clamped == old @clamped + (result?.clamped else 0)
 
+  // The ducking goes by the voices at each frame's own position.
+  claim @ducker.settings == old @ducker.settings and (old @ducker.loud).is_prefix_of(@ducker.loud)
+  claim every position in old @mixed..@mixed {
+    @ducker.loud[position]
+      == has_loud_voice((old self).inputs_at(position), @ducker.settings.threshold)
+  }
+
+  // Each frame is the exact sum of what the tracks play at its position, clamped and counted.
+  claim if result is some(block) {
+    every i, frame in block.frames {
+      is_clamped_from(frame.left, (old self).sum_at(block.position + i, :left, @ducker))
+        and is_clamped_from(frame.right, (old self).sum_at(block.position + i, :right, @ducker))
+    }
+  }
+
+  claim if result is some(block) {
+    block.clamped == range_list(0, block.frames.size).sum(
+      i => overloud_sides(
+        (old self).sum_at(block.position + i, :left, @ducker),
+        (old self).sum_at(block.position + i, :right, @ducker),
+      )
+    )
+  }
+
   claim (result is none) == (old self).is_caught_up()
   claim if result is none { identical(self, old self) }
 
@@ -255,10 +292,49 @@ pub fn Mixer.mix_next(edit self, max_frames: Size) -> Block? {
   play_all(edit @ended, start, edit buses)
   @ended.retain(track => track.covered > end)
 
-  block = Block.new(start, buses.map(bus => bus.total(@ducker.step(bus.voice_peak))))
+  prove every i, bus in buses { bus.inputs == (old self).inputs_at(start + i) }
+  sums = duck_all(edit @ducker, buses)
+
+  // This step makes the proof about the clamped count much quicker.
+  prove every i, sum in sums {
+    sum.left == (old self).sum_at(start + i, :left, @ducker)
+      and sum.right == (old self).sum_at(start + i, :right, @ducker)
+  }
+
+  block = Block.new(start, sums)
   @mixed = end
   @clamped += block.clamped
   block
+}
+
+// Returns each bus's total, with its background ducked.
+fn duck_all(edit ducker: Ducker, buses: [Bus]) -> List<Sum> {
+  spec start = old ducker.loud.size
+  claim never panics
+  claim ducker.settings == old ducker.settings and result.size == buses.size
+  claim ducker.loud
+    == old ducker.loud + buses.map(bus => has_loud_voice(bus.inputs, ducker.settings.threshold))
+  claim every i, bus in buses {
+    result[i].left == exact_sum(bus.inputs, :left, ducker.level_at(start + i))
+      and result[i].right == exact_sum(bus.inputs, :right, ducker.level_at(start + i))
+  }
+
+  var sums = List<Sum>()
+  sums.reserve(buses.size)
+  for done, bus in buses {
+    invariant ducker.settings == old ducker.settings and sums.size == done
+    invariant ducker.loud
+      == old ducker.loud
+        + buses[..done].map(each => has_loud_voice(each.inputs, ducker.settings.threshold))
+    invariant every i, sum in sums {
+      sum.left == exact_sum(buses[i].inputs, :left, ducker.level_at(start + i))
+        and sum.right == exact_sum(buses[i].inputs, :right, ducker.level_at(start + i))
+    }
+
+    sums.push(bus.total(ducker.step(bus.voice_peak)))
+  }
+
+  sums
 }
 
 fn play_all(edit tracks: [Track], start: Position, edit buses: [Bus]) {

@@ -4,7 +4,7 @@ import ./units { Frame, Position, Sum }
 // A stretch of the output. `clamped` counts samples, so a frame can add two.
 pub data Block { position: Position, frames: List<Frame>, clamped: Size }
 
-spec fn is_clamped_from(sample: Int, sum: Int) -> Bool {
+pub spec fn is_clamped_from(sample: Int, sum: Int) -> Bool {
   if sum > 32767 {
     sample == 32767
   } else if sum < -32768 {
@@ -14,8 +14,8 @@ spec fn is_clamped_from(sample: Int, sum: Int) -> Bool {
   }
 }
 
-spec fn overloud_sides(sum: Sum) -> Int {
-  Int(not -32768 <= sum.left <= 32767) + Int(not -32768 <= sum.right <= 32767)
+pub spec fn overloud_sides(left: Int, right: Int) -> Int {
+  Int(not -32768 <= left <= 32767) + Int(not -32768 <= right <= 32767)
 }
 
 pub fn Block.new(position: Position, sums: [Sum]) -> Block {
@@ -27,7 +27,7 @@ pub fn Block.new(position: Position, sums: [Sum]) -> Block {
       and is_clamped_from(result.frames[i].right, sum.right)
   }
 
-  claim result.clamped == sums.sum(sum => overloud_sides(sum))
+  claim result.clamped == sums.sum(sum => overloud_sides(sum.left, sum.right))
 
   // Nothing wraps around to the other sign.
   claim every i, sum in sums {
