@@ -121,6 +121,14 @@ pub fn Mixer.add_silence(edit self, name: Str, position: Position, length: Frame
     @has_reached(name, position + length) and @differs_only_in(name, old self)
   }
 
+  // The stretch is silent, and nothing else about the track changes.
+  claim every i, track in @open {
+    if succeeds and track.name == name {
+      track.has_gained(position, [], (old @open)[i])
+        and every at in position..position + length { track.input_at(at).frame == Frame {} }
+    }
+  }
+
   index = @index_of(name)
   @open[index].add_silence(position, length)
 }
@@ -133,6 +141,10 @@ pub fn Mixer.add_frames(edit self, name: Str, position: Position, frames: [Frame
       and position + frames.size <= min(@mixed + @lead, max_position))
   claim if succeeds {
     @has_reached(name, position + frames.size) and @differs_only_in(name, old self)
+  }
+
+  claim every i, track in @open {
+    if succeeds and track.name == name { track.has_gained(position, frames, (old @open)[i]) }
   }
 
   // A block that's in order is told to wait if it's too far ahead, and until it no longer is.
@@ -162,7 +174,8 @@ pub fn Mixer.end_track(edit self, name: Str, position: Position) {
     if succeeds and track.name == name { identical(@open, (old @open).without(i)) }
   }
 
-  claim identical(@ducker, old @ducker)
+  // What the track has supplied is still played.
+  claim @will_sound_like(old self) and identical(@ducker, old @ducker)
 
   index = @index_of(name)
   @open[index].check_in_order(position)
@@ -186,8 +199,15 @@ pub fn Mixer.final_length(self) -> Position {
 pub fn Mixer.change_volume(edit self, name: Str, change: VolumeChange) {
   claim if succeeds { change.position >= @mixed } else { identical(self, old self) }
   claim @differs_only_in(name, old self)
-  claim if (old self).is_open(name) and change.position >= @mixed {
-    succeeds or fails :too_many_changes
+  claim if succeeds { (old self).is_open(name) }
+  claim every i, track in old @open {
+    if track.name == name and change.position >= @mixed {
+      if track.volume.has_room() {
+        succeeds and @open[i].has_new_volume(change, track)
+      } else {
+        fails :too_many_changes
+      }
+    }
   }
 
   index = @index_of(name)
@@ -198,8 +218,15 @@ pub fn Mixer.change_volume(edit self, name: Str, change: VolumeChange) {
 pub fn Mixer.change_pan(edit self, name: Str, change: PanChange) {
   claim if succeeds { change.position >= @mixed } else { identical(self, old self) }
   claim @differs_only_in(name, old self)
-  claim if (old self).is_open(name) and change.position >= @mixed {
-    succeeds or fails :too_many_changes
+  claim if succeeds { (old self).is_open(name) }
+  claim every i, track in old @open {
+    if track.name == name and change.position >= @mixed {
+      if track.pan.has_room() {
+        succeeds and @open[i].has_new_pan(change, track)
+      } else {
+        fails :too_many_changes
+      }
+    }
   }
 
   index = @index_of(name)
@@ -234,6 +261,43 @@ pub spec fn Mixer.is_caught_up(self) -> Bool {
 // What each track plays at a position that hasn't been mixed yet.
 spec fn Mixer.inputs_at(self, position: Position) -> [Input] {
   @open.map(track => track.input_at(position)) + @ended.map(track => track.input_at(position))
+}
+
+spec fn count_playing(tracks: [Track], input: Input, position: Position) -> Int {
+  tracks.count(track => track.input_at(position) == input)
+}
+
+// Whether each position that's still to be mixed has the inputs that it had, apart from silent
+// ones.
+spec fn Mixer.will_sound_like(self, before: Mixer) -> Bool {
+  every position in @mixed..max_position {
+    every input: Input {
+      input.frame == Frame {}
+        or count_playing(@open, input, position) + count_playing(@ended, input, position)
+          == count_playing(before.open, input, position)
+            + count_playing(before.ended, input, position)
+    }
+  }
+}
+
+proof fn same_tracks_play_alike(tracks: [Track], before: [Track], start: Position) {
+  require tracks.size == before.size
+  require every i, track in tracks { track.plays_like(before[i], start) }
+  claim every position in start..max_position {
+    every input: Input {
+      count_playing(tracks, input, position) == count_playing(before, input, position)
+    }
+  }
+}
+
+proof fn finished_tracks_are_silent(tracks: [Track], end: Position) {
+  claim every position in end..max_position {
+    every input: Input {
+      input.frame == Frame {}
+        or count_playing(tracks.filter(track => track.covered > end), input, position)
+          == count_playing(tracks, input, position)
+    }
+  }
 }
 
 // One side of the output at a position, before it's clamped. `ducker` has heard that position.
@@ -280,6 +344,11 @@ pub fn Mixer.mix_next(edit self, max_frames: Size) -> Block? {
     )
   }
 
+  // What's still to come isn't disturbed, so it doesn't matter where a block ends.
+  claim @will_sound_like(old self)
+  claim @open.size == old @open.size
+    and every i, track in @open { track.plays_like((old @open)[i], @mixed) }
+
   claim (result is none) == (old self).is_caught_up()
   claim if result is none { identical(self, old self) }
 
@@ -290,6 +359,9 @@ pub fn Mixer.mix_next(edit self, max_frames: Size) -> Block? {
   var buses = List.filled(end - start, Bus.new())
   play_all(edit @open, start, edit buses)
   play_all(edit @ended, start, edit buses)
+  proof same_tracks_play_alike(@open, old @open, end)
+  proof same_tracks_play_alike(@ended, old @ended, end)
+  proof finished_tracks_are_silent(@ended, end)
   @ended.retain(track => track.covered > end)
 
   prove every i, bus in buses { bus.inputs == (old self).inputs_at(start + i) }
@@ -346,6 +418,7 @@ fn play_all(edit tracks: [Track], start: Position, edit buses: [Bus]) {
     bus.inputs == (old buses)[i].inputs + (old tracks).map(track => track.input_at(start + i))
   }
 
+  claim every i, track in tracks { track.plays_like((old tracks)[i], start + buses.size) }
   claim every track in tracks { track.can_play_from(start + buses.size) }
   claim every i, track in tracks {
     track.name == (old tracks)[i].name and track.covered == (old tracks)[i].covered

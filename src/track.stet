@@ -1,6 +1,6 @@
 // One track of a mix: what it has supplied that hasn't been played yet.
 import ./bus { Bus, Input, Role }
-import ./envelope { Envelope, PanChange, VolumeChange }
+import ./envelope { Change, Envelope, PanChange, VolumeChange }
 import ./refusal { Refusal }
 import ./units { Frame, FrameCount, Position, max_position, max_tracks, unity }
 
@@ -24,6 +24,11 @@ pub type Track {
 
 // A track is silent before its `start`.
 pub fn Track.new(name: Str, role: Role, channels: Channels, start: Position) -> Track {
+  claim result.name == name and result.channels == channels and result.covered == start
+  claim every position: Position {
+    result.input_at(position) == Input { role, frame: Frame {}, volume: unity, pan: 0 }
+  }
+
   Track { name, role, channels, covered: start }
 }
 
@@ -32,12 +37,43 @@ fn Track.frame_at(self, position: Position) -> Frame {
 }
 
 pub spec fn Track.input_at(self, position: Position) -> Input {
+  claim if position >= @covered { result.frame == Frame {} }
+
   Input {
     role: @role,
     frame: @frame_at(position),
     volume: @volume.level_at(position),
     pan: @pan.level_at(position),
   }
+}
+
+// Whether it plays just what `before` would, from `start` on.
+pub spec fn Track.plays_like(self, before: Track, start: Position) -> Bool {
+  @channels == before.channels
+    and every position in start..max_position { @input_at(position) == before.input_at(position) }
+}
+
+// Whether it plays `frames` from `start`, and is otherwise just like `before`.
+pub spec fn Track.has_gained(self, start: Int, frames: [Frame], before: Track) -> Bool {
+  identical(self, Track {
+    ..before,
+    covered: @covered,
+    frames: @frames,
+    frames_start: @frames_start,
+  })
+    and every position: Position {
+      @frame_at(position) == (frames.get(position - start) else before.frame_at(position))
+    }
+}
+
+// Whether it's just like `before`, apart from one more volume or fade.
+pub spec fn Track.has_new_volume(self, change: Change, before: Track) -> Bool {
+  identical(self, Track { ..before, volume: @volume })
+    and @volume.is_changed_by(change, before.volume)
+}
+
+pub spec fn Track.has_new_pan(self, change: Change, before: Track) -> Bool {
+  identical(self, Track { ..before, pan: @pan }) and @pan.is_changed_by(change, before.pan)
 }
 
 // Whether all the frames that are in memory lie between two positions.
@@ -80,6 +116,8 @@ pub fn Track.add_frames(edit self, position: Position, frames: [Frame]) {
 
   claim every earlier in 0..position { @frame_at(earlier) == (old self).frame_at(earlier) }
 
+  claim if succeeds { @has_gained(position, frames, old self) }
+
   @covered = @end_of_next(position, frames.size)
   if @frames.is_empty() { @frames_start = position }
   while @frames_start + @frames.size < position { @frames.push_back(Frame {}) }
@@ -114,10 +152,7 @@ pub fn Track.play(edit self, start: Position, edit buses: [Bus]) {
     bus.inputs == (old buses)[i].inputs + [(old self).input_at(start + i)]
   }
 
-  claim every later in start + buses.size..max_position {
-    @input_at(later) == (old self).input_at(later)
-  }
-
+  claim @plays_like(old self, start + buses.size)
   claim @can_play_from(start + buses.size)
   claim @covered == old @covered
   claim every limit: Int {
