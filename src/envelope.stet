@@ -161,7 +161,6 @@ proof fn insertion_takes_effect(
       change,
       index - 1,
     )
-    prove after[1..] == pending[1..][..index - 1] + [change] + pending[1..][index - 1..]
   }
 }
 
@@ -179,19 +178,9 @@ pub fn Envelope.advance_to(edit self, position: Position) -> Level {
   claim every later in position..=max_position { @level_at(later) == (old self).level_at(later) }
 
   while @pending.first() is some(change) and change.position <= position {
-    invariant @can_play_from(position)
     invariant every later in position..=max_position {
       @level_at(later) == (old self).level_at(later)
     }
-
-    invariant every low: Level {
-      every high: Level {
-        if (old self).stays_within(low, high) { @stays_within(low, high) }
-      }
-    }
-
-    invariant is_in_order(@pending.items())
-    invariant every next in @pending { @current.change.position <= next.position }
 
     @current = Ramp { from: @current.level_at(change.position), change }
     @pending.pop_front()

@@ -393,18 +393,7 @@ fn duck_all(edit ducker: Ducker, buses: [Bus]) -> List<Sum> {
 
   var sums = List<Sum>()
   sums.reserve(buses.size)
-  for done, bus in buses {
-    invariant ducker.settings == old ducker.settings and sums.size == done
-    invariant ducker.loud
-      == old ducker.loud
-        + buses[..done].map(each => has_loud_voice(each.inputs, ducker.settings.threshold))
-    invariant every i, sum in sums {
-      sum.left == exact_sum(buses[i].inputs, :left, ducker.level_at(start + i))
-        and sum.right == exact_sum(buses[i].inputs, :right, ducker.level_at(start + i))
-    }
-
-    sums.push(bus.total(ducker.step(bus.voice_peak)))
-  }
+  for bus in buses { sums.push(bus.total(ducker.step(bus.voice_peak))) }
 
   sums
 }

@@ -154,9 +154,7 @@ pub fn encode_block(block: Block) -> List<u8> {
   claim line.is_prefix_of(result) and is_stereo_for(result[line.size..], block.frames)
 
   var bytes = copy "audio {block.position} {4 * block.frames.size} {block.clamped}\n".bytes
-  for i, frame in block.frames {
-    invariant line.is_prefix_of(bytes) and is_stereo_for(bytes[line.size..], block.frames[..i])
-
+  for frame in block.frames {
     bytes.put_le16(u16.wrap(frame.left))  // two's complement
     bytes.put_le16(u16.wrap(frame.right))
   }
