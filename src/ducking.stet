@@ -1,6 +1,8 @@
 // Decides how far the background dips, a frame at a time, from how loud the voices are.
 import ./units { unity }
 
+part lemmas/ducking
+
 pub type Fraction = Int where 0 <= it <= unity
 pub type Threshold = Int where 0 <= it <= 32768
 pub type Hold = Int where 0 <= it <= 1_000_000
@@ -64,29 +66,6 @@ pub proof fn comes_back_in_time(settings: Ducking, loud: [Bool]) {
   claim settings.level_after(loud) == unity
 
   rises_steadily(settings, loud, settings.release)
-}
-
-proof fn dips_steadily(settings: Ducking, loud: [Bool], frames: Int) {
-  require 0 <= frames <= settings.attack
-  require every position in loud.size - frames..loud.size { settings.is_active(loud, position) }
-  decreases frames
-  claim settings.depth_after(loud) >= frames * settings.release
-
-  if frames > 0 { dips_steadily(settings, loud[..loud.size - 1], frames - 1) }
-}
-
-proof fn rises_steadily(settings: Ducking, loud: [Bool], frames: Int) {
-  require 0 <= frames <= settings.release
-  require every at, is_loud in loud {
-    if is_loud { at < loud.size - settings.hold - frames }
-  }
-
-  decreases frames
-  claim settings.depth_after(loud) <= (settings.release - frames) * settings.attack
-
-  if frames > 0 and not loud.is_empty() {
-    rises_steadily(settings, loud[..loud.size - 1], frames - 1)
-  }
 }
 
 // ## Working it out

@@ -2,6 +2,8 @@
 import ./refusal { Refusal }
 import ./units { FrameCount, Level, Position, max_position, unity }
 
+part lemmas/envelope
+
 pub const max_pending_changes = 4096
 
 // From `position`, the level moves in a straight line to `target`, over `length` frames.
@@ -93,9 +95,11 @@ pub spec fn Envelope.stays_within(self, low: Int, high: Int) -> Bool {
 
 pub spec fn Envelope.has_room(self) -> Bool { @pending.size < max_pending_changes }
 
-// Whether `after` is this envelope with one more change, which takes effect at exactly its
-// position.
+// Whether this is `before` with one more change, which sets the level from exactly its position
+// until the next change.
 pub spec fn Envelope.is_changed_by(self, change: Change, before: Envelope) -> Bool {
+  opaque
+
   every position: Position {
     if position < change.position {
       @level_at(position) == before.level_at(position)
@@ -129,39 +133,6 @@ pub fn Envelope.schedule(edit self, change: Change) {
   while index > 0 and @pending[index - 1].position > change.position { index -= 1 }
   proof insertion_takes_effect(@current.from, @current.change, @pending.items(), change, index)
   @pending.insert(index, change)
-}
-
-proof fn insertion_takes_effect(
-  from: Int,
-  current: Change,
-  pending: [Change],
-  change: Change,
-  index: Int,
-) {
-  require 0 <= index <= pending.size
-  require every i, other in pending { (i < index) == (other.position <= change.position) }
-  decreases index
-
-  spec after = pending[..index] + [change] + pending[index..]
-  claim every position: Position {
-    if position < change.position {
-      level_after(from, current, after, position) == level_after(from, current, pending, position)
-    } else if index == pending.size or position < pending[index].position {
-      level_after(from, current, after, position)
-        == change.line_at(level_after(from, current, pending, change.position), position)
-    }
-  }
-
-  if index > 0 {
-    next = pending[0]
-    insertion_takes_effect(
-      current.line_at(from, next.position),
-      next,
-      pending[1..],
-      change,
-      index - 1,
-    )
-  }
 }
 
 // Returns the level at a position, and forgets the changes that are no longer needed.

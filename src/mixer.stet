@@ -7,6 +7,8 @@ import ./refusal { Refusal }
 import ./track { Channels, Track }
 import ./units { Frame, FrameCount, Position, Sum, max_lead, max_position, max_tracks }
 
+part lemmas/mixer
+
 pub type Mixer {
   // How far past `mixed` a track's samples may reach. Only tests make it shorter.
   pub readonly lead: FrameCount = max_lead,
@@ -21,7 +23,9 @@ pub type Mixer {
   // Nothing has been mixed that an open track has yet to cover.
   claim every track in @open { @mixed <= track.covered }
 
+  // These keep the clamped count and the sums from overflowing.
   claim @clamped <= 2 * @mixed
+  claim @open.size + @ended.size <= max_tracks
 
   // The ducking has heard every frame of the output, once.
   claim @ducker.loud.size == @mixed
@@ -57,8 +61,6 @@ pub type Mixer {
     every i in 0..j { @open[i].name != @open[j].name }
   }
 
-  claim @open.size + @ended.size <= max_tracks
-
 pub fn Mixer.new() -> Mixer {
   claim result.lead == max_lead and result.mixed == 0 and result.clamped == 0
 
@@ -85,6 +87,11 @@ spec fn Mixer.differs_only_in(self, name: Str, before: Mixer) -> Bool {
 }
 
 fn Mixer.index_of(self, name: Str) -> Size {
+  claim succeeds == @is_open(name)
+  claim if succeeds {
+    every i, track in @open { (track.name == name) == (i == result) }
+  }
+
   @open.find_where(track => track.name == name) else fail Refusal.no_such_track
 }
 
@@ -147,7 +154,7 @@ pub fn Mixer.add_frames(edit self, name: Str, position: Position, frames: [Frame
     if succeeds and track.name == name { track.has_gained(position, frames, (old @open)[i]) }
   }
 
-  // A block that's in order is told to wait if it's too far ahead, and until it no longer is.
+  // A block that's in order is told to wait if it's too far ahead, and for no longer than it must.
   claim if (old self).has_reached(name, position)
       and @mixed + @lead < position + frames.size <= max_position {
     fails :wait(_)
@@ -280,26 +287,6 @@ spec fn Mixer.will_sound_like(self, before: Mixer) -> Bool {
   }
 }
 
-proof fn same_tracks_play_alike(tracks: [Track], before: [Track], start: Position) {
-  require tracks.size == before.size
-  require every i, track in tracks { track.plays_like(before[i], start) }
-  claim every position in start..max_position {
-    every input: Input {
-      count_playing(tracks, input, position) == count_playing(before, input, position)
-    }
-  }
-}
-
-proof fn finished_tracks_are_silent(tracks: [Track], end: Position) {
-  claim every position in end..max_position {
-    every input: Input {
-      input.frame == Frame {}
-        or count_playing(tracks.filter(track => track.covered > end), input, position)
-          == count_playing(tracks, input, position)
-    }
-  }
-}
-
 // One side of the output at a position, before it's clamped. `ducker` has heard that position.
 spec fn Mixer.sum_at(self, position: Position, side: Side, ducker: Ducker) -> Int {
   exact_sum(@inputs_at(position), side, ducker.level_at(position))
@@ -391,11 +378,7 @@ fn duck_all(edit ducker: Ducker, buses: [Bus]) -> List<Sum> {
       and result[i].right == exact_sum(bus.inputs, :right, ducker.level_at(start + i))
   }
 
-  var sums = List<Sum>()
-  sums.reserve(buses.size)
-  for bus in buses { sums.push(bus.total(ducker.step(bus.voice_peak))) }
-
-  sums
+  buses.map(bus => bus.total(ducker.step(bus.voice_peak)))
 }
 
 fn play_all(edit tracks: [Track], start: Position, edit buses: [Bus]) {

@@ -115,7 +115,6 @@ pub fn Track.add_frames(edit self, position: Position, frames: [Frame]) {
   }
 
   claim every earlier in 0..position { @frame_at(earlier) == (old self).frame_at(earlier) }
-
   claim if succeeds { @has_gained(position, frames, old self) }
 
   @covered = @end_of_next(position, frames.size)
@@ -128,12 +127,14 @@ pub fn Track.add_frames(edit self, position: Position, frames: [Frame]) {
 
 pub fn Track.change_volume(edit self, change: VolumeChange) {
   proved require @can_play_from(change.position)
+  claim if succeeds { @has_new_volume(change, old self) }
 
   @volume.schedule(change)
 }
 
 pub fn Track.change_pan(edit self, change: PanChange) {
   proved require @can_play_from(change.position)
+  claim if succeeds { @has_new_pan(change, old self) }
 
   @pan.schedule(change)
 }
