@@ -410,6 +410,14 @@ test "a caller may pause for minutes, but not forever" with scenarios {
   })
 }
 
+test "a caller may stall for most of a minute in the middle of a block" with scenarios {
+  with_server(() => {
+    expect send("open a effect mono 0\nsamples a 0 2\nx") == "ok\n"
+    wait(55s)
+    expect send([0]) == "audio 0 4 0 (120,120)\nok\n"
+  })
+}
+
 test "a caller that stalls in the middle of a block is dropped sooner" with scenarios {
   with_server(() => {
     expect send("open a voice mono 0\nsamples a 0 4\nxy") == "ok\n"

@@ -206,15 +206,15 @@ pub fn Mixer.final_length(self) -> Position {
 pub fn Mixer.change_volume(edit self, name: Str, change: VolumeChange) {
   claim if succeeds { change.position >= @mixed } else { identical(self, old self) }
   claim @differs_only_in(name, old self)
-  claim if succeeds { (old self).is_open(name) }
+  claim succeeds
+    == (change.position >= @mixed
+      and any track in old @open { track.name == name and track.volume.has_room() })
+  claim if fails and (old self).is_open(name) and change.position >= @mixed {
+    fails :too_many_changes
+  }
+
   claim every i, track in old @open {
-    if track.name == name and change.position >= @mixed {
-      if track.volume.has_room() {
-        succeeds and @open[i].has_new_volume(change, track)
-      } else {
-        fails :too_many_changes
-      }
-    }
+    if succeeds and track.name == name { @open[i].has_new_volume(change, track) }
   }
 
   index = @index_of(name)
@@ -225,15 +225,15 @@ pub fn Mixer.change_volume(edit self, name: Str, change: VolumeChange) {
 pub fn Mixer.change_pan(edit self, name: Str, change: PanChange) {
   claim if succeeds { change.position >= @mixed } else { identical(self, old self) }
   claim @differs_only_in(name, old self)
-  claim if succeeds { (old self).is_open(name) }
+  claim succeeds
+    == (change.position >= @mixed
+      and any track in old @open { track.name == name and track.pan.has_room() })
+  claim if fails and (old self).is_open(name) and change.position >= @mixed {
+    fails :too_many_changes
+  }
+
   claim every i, track in old @open {
-    if track.name == name and change.position >= @mixed {
-      if track.pan.has_room() {
-        succeeds and @open[i].has_new_pan(change, track)
-      } else {
-        fails :too_many_changes
-      }
-    }
+    if succeeds and track.name == name { @open[i].has_new_pan(change, track) }
   }
 
   index = @index_of(name)

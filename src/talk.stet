@@ -65,6 +65,24 @@ fn run_command(edit mixer: Mixer, command: Command, payload: [u8]) -> Text {
   claim never panics
   claim if fails { identical(mixer, old mixer) }
 
+  // Each command is handed to the mixer just as it was read.
+  claim if succeeds {
+    match command {
+      :open(name, role, channels, start) => Mixer.open_track(_, name, role, channels, start) called
+      :samples(name, position, _) => any Mixer.add_frames(_, track, at, frames) returned _ {
+        track == name
+          and at == position
+          and frames == protocol.decode_frames(payload, (old mixer).channels_of(name))
+      }
+      :silence(name, position, length) => Mixer.add_silence(_, name, position, length) called
+      :volume(name, change) => Mixer.change_volume(_, name, change) called
+      :pan(name, change) => Mixer.change_pan(_, name, change) called
+      :duck(settings) => Mixer.set_ducking(_, settings) called
+      :end(name, position) => Mixer.end_track(_, name, position) called
+      :finish => identical(mixer, old mixer)
+    }
+  }
+
   match command {
     :open(name, role, channels, start) => mixer.open_track(name, role, channels, start)
     :samples(name, position, _) =>
