@@ -101,7 +101,14 @@ fn Mixer.check_not_late(self, position: Position) {
 
 // ## Tracks
 
-pub fn Mixer.channels_of(self, name: Str) -> Channels { @open[@index_of(name)].channels }
+pub fn Mixer.channels_of(self, name: Str) -> Channels {
+  claim succeeds == @is_open(name)
+  claim every track in @open {
+    if succeeds and track.name == name { result == track.channels }
+  }
+
+  @open[@index_of(name)].channels
+}
 
 pub fn Mixer.open_track(edit self, name: Str, role: Role, channels: Channels, start: Position) {
   claim succeeds

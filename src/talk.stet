@@ -80,8 +80,21 @@ fn run_command(edit mixer: Mixer, command: Command, payload: [u8]) -> Text {
       :duck(settings) => Mixer.set_ducking(_, settings) called
       :end(name, position) => Mixer.end_track(_, name, position) called
       :finish => identical(mixer, old mixer)
+        and any Mixer.final_length(_) returned length {
+          result == protocol.done_line(length, mixer.clamped)
+        }
     }
   }
+
+  // It makes no other change.
+  claim Mixer.open_track.calls.size
+      + Mixer.add_frames.calls.size
+      + Mixer.add_silence.calls.size
+      + Mixer.change_volume.calls.size
+      + Mixer.change_pan.calls.size
+      + Mixer.set_ducking.calls.size
+      + Mixer.end_track.calls.size
+    <= 1
 
   match command {
     :open(name, role, channels, start) => mixer.open_track(name, role, channels, start)
