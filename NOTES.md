@@ -32,3 +32,4 @@ SPEC.md is a short brief. These are the readings that were chosen where it's sil
 - A dip starts on the voice's first loud frame, and doesn't look ahead.
 - Left and right are counted apart, so one frame can add two to the clamped count.
 - A block of output has at most 8,192 frames.
+- A full server turns a new caller away, and doesn't drop a mix that has paused between commands.

@@ -98,29 +98,57 @@ one in the middle of one), `error full` and `error shutting-down`. It also drops
 leaves its replies unread for a minute. A mix is only complete if it ends with `done`.
 
 ## What's proved
-These are about the mixing code, apart from the connection.
-- The mix never passes the position that an open track has covered, and only stops when it reaches
-  one. With no track open, it stops exactly at the furthest end of any track.
-- Each block of output starts where the one before it ended.
-- A sum that fits 16 bits is kept, and any other becomes the nearest limit and is counted. Working
-  out the sums is only tested, and an overflow there is checked for at run time.
-- A block's frames are stored at the positions that they were given, and a track holds at most
-  262,144. Playing them back is only tested.
-- A block is only told to wait if it's too far ahead, and never if it's the one that the mix needs.
-- A refused command leaves the mix as it was, and an instruction for a mixed position is refused.
-  That good commands are accepted is only tested.
-- One fade starts from the level that it's given, never overshoots, and is at its target at its end.
-  Choosing which fade applies, and that it's straight, are only tested.
-- Ducking never turns the background up, or below LEVEL. When it dips is only tested.
+The proofs start from a command that has been read, and stop at the bytes that are handed to the
+connection. They assume that memory doesn't run out, and trust Stet's own libraries.
+
+**Length and order**
+- The mix never passes the position that an open track has covered. Before the next command is
+  read, it has been sent up to the first such position, or with no track open, to the furthest end
+  of any track.
+- The audio is sent from position 0 with no gap and no repeat, in blocks of at most 8,192 frames.
+- `done` only comes once every track has ended. Its length is the furthest end, and is exactly the
+  number of frames that have been sent. Its clamped count is the total of those blocks' counts.
+
+**Commands**
+- The mixer accepts a command exactly when it's in order, on time and within the limits. A refused
+  one leaves the mix as it was.
+- `samples`, `silence`, `end` and each instruction change only the track that they name. Every other
+  open track stays as it was, and an ended track still plays what it supplied.
+- A block that's in order is told to wait exactly when it's too far ahead, and never if it's the one
+  that the mix needs. The position that it's told is the first at which it fits.
+
+**The sound**
+- Each sample is taken from the right bytes, and played at the position that it was given, wherever
+  the blocks were cut. Declared silence is silent.
+- A volume, fade or pan changes nothing before its position, and sets the level from there until the
+  next one. A fade starts from the level that it finds, stays within a millionth of a straight line,
+  never overshoots, and is at its target at its end.
+- Each output sample is the sum of the tracks at their volumes, pans and dip, in millionths, rounded
+  to the nearest sample. One that fits 16 bits is kept, and any other becomes the nearest limit and
+  is counted.
+- Only background tracks dip, and never below LEVEL. They're all the way down once a voice has been
+  active for ATTACK frames, and at full volume when none has been loud for HOLD + RELEASE frames.
+- No sum can overflow. Parsing a command, carrying it out and mixing never panic.
 
 ## What's only tested
-The value of each output sample is compared with a slow model, on generated interleavings of tracks
-and instructions. The protocol, silent callers and shutting down are tested on a simulated network,
-and test/run.stet runs four of the largest mixes at once through the built server.
+- **Reading a line.** Each command is read back from generated values, and each number is tried at
+  and just past its limits.
+- **The numbers in this page,** such as the ducking's defaults, the 32 tracks and the 262,144 frames
+  of lead. The proofs take those from the code.
+- **Replies.** That covers the wording of each line but `audio`, that a good command gets `ok`,
+  which error a refused one gets, and that the line comes after the command's audio.
+- **The connection.** Slow, silent and simultaneous callers, a full server and shutting down are
+  tested on a simulated network. test/run.stet runs four of the largest mixes at once through the
+  built server.
+
+The mixer is also compared with a slow model, written apart from the code and its claims, on
+generated interleavings of tracks and instructions. Some of those runs shorten the lead to six
+frames, so that blocks are told to wait and are sent again.
 
 An hour of speech over music at 48 kHz took 12 seconds on one core. The largest mix takes 55 MiB.
 
 ## The code
 In src/, talk.stet serves a connection, and protocol.stet reads and writes its bytes. mixer.stet
 lines up the tracks (track.stet), each of which has a volume and a pan (envelope.stet). They're
-summed in bus.stet, dipped by ducking.stet and clamped in output.stet.
+summed in bus.stet, dipped by ducking.stet and clamped in output.stet. The claims are beside the
+code, and lemmas/ has steps that only their proofs need.
