@@ -56,8 +56,7 @@ fn Caller.supply(edit self, tracks_from: Int, tracks_to: Int, block: Int, expect
 }
 
 // Every track but t0 is kept as far ahead as it may be, and every track is full of instructions.
-fn run_largest_mix(port: net.Port, seed: Int) {
-  socket = net.connect("127.0.0.1", port)
+fn run_largest_mix(socket: net.Conn, seed: Int) {
   var caller = Caller { connection: listener.wrap_outgoing(socket.id(), 60s), seed }
   for track in 0..track_count {
     caller.insist("open t{track} background stereo 0\n", "ok")
@@ -86,22 +85,66 @@ fn run_largest_mix(port: net.Port, seed: Int) {
   check(caller.received == length, "the output has the wrong length")
 }
 
-fn main() {
+fn start_server(port: net.Port, variables: List<exec.EnvVar> = []) -> exec.Child {
   program = Env.get("PROGRAM") else panic("PROGRAM isn't set")
-  port = settings.port("PORT") else panic("PORT isn't set")
   command = exec.any_program(program, ["--listen", "127.0.0.1:{port}"])
-  :started(server) = exec.start(command, exec.Start { output: :pipe, error: :inherit })
-    else panic("the server didn't start")
+  options = exec.Start { output: :pipe, error: :inherit, settings: variables }
+  :started(server) = exec.start(command, options) else panic("the server didn't start")
   if Exec.stream(server, :output)?.next() is none { panic("the server didn't start") }
+  server
+}
+
+fn start_small_server(port: net.Port, mebibytes: Int, cores: Int) -> exec.Child {
+  start_server(port, [
+    exec.any_env("STET_MEMORY", "{mebibytes}M"),
+    exec.any_env("STET_CORES", "{cores}"),
+  ])
+}
+
+fn stop_server(server: exec.Child) {
+  // On Windows, :term is a kill.
+  stopped = exec.stop(server, :term, 10s)
+  check(stopped is :exited(0) or Process.system() is :windows, "the server didn't stop cleanly")
+}
+
+// Has 32 callers each begin a mix, and returns the connections of those that weren't turned away.
+fn fill_server(port: net.Port) -> List<net.Conn> {
+  var admitted = List<net.Conn>()
+  for _ in 0..32 {
+    socket = net.connect("127.0.0.1", port)
+    var caller = Caller { connection: listener.wrap_outgoing(socket.id(), 60s), seed: 0 }
+    match caller.call("duck 0.5 0 1 0 1\n") {
+      "ok" => admitted.push(socket)
+      reply => check(reply == "error full", "a new caller got {reply}")
+    }
+  }
+
+  admitted
+}
+
+fn try_largest_mixes_beside_a_stalled_caller(port: net.Port) {
+  server = start_server(port)
 
   // This caller asks for the longest output and never reads it, which mustn't hold up the others.
   stalled = net.connect("127.0.0.1", port)
   stalled.add("open a effect mono 1000000000000\n".bytes)
 
-  _ = tasks.map_index(4, seed => run_largest_mix(port, seed))
+  _ = tasks.map_index(4, seed => run_largest_mix(net.connect("127.0.0.1", port), seed))
   check(stalled.next() is some(bytes) and bytes.starts_with("audio 0 "), "the silence didn't start")
+  stop_server(server)
+}
 
-  // On Windows, :term is a kill.
-  stopped = exec.stop(server, :term, 10s)
-  check(stopped is :exited(0) or Process.system() is :windows, "the server didn't stop cleanly")
+// Every mix that a full server has let in can be as large as it likes, and still finish.
+fn try_largest_mixes_on_a_full_server(port: net.Port) {
+  server = start_small_server(port, mebibytes: 256, cores: 8)
+  admitted = fill_server(port)
+  check(not admitted.is_empty(), "every caller was turned away")
+  _ = tasks.map_index(admitted.size, seed => run_largest_mix(admitted[seed], seed))
+  stop_server(server)
+}
+
+fn main() {
+  port = settings.port("PORT") else panic("PORT isn't set")
+  try_largest_mixes_on_a_full_server(port)
+  try_largest_mixes_beside_a_stalled_caller(port)
 }
