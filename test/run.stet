@@ -143,8 +143,25 @@ fn try_largest_mixes_on_a_full_server(port: net.Port) {
   stop_server(server)
 }
 
+// A server takes as many mixes as half of its memory has room for, at 64 MiB each, however many
+// cores it has. It always takes one.
+fn try_each_size_of_server(port: net.Port) {
+  for mebibytes in [64, 128, 256, 384, 1024, 2048] {
+    for cores in [1, 2, 3, 16] {
+      server = start_small_server(port, mebibytes, cores)
+      count = fill_server(port).size
+      check(
+        count == max(mebibytes / 2 / 64, 1),
+        "with {mebibytes} MiB and {cores} cores, the server took {count} mixes",
+      )
+      stop_server(server)
+    }
+  }
+}
+
 fn main() {
   port = settings.port("PORT") else panic("PORT isn't set")
+  try_each_size_of_server(port)
   try_largest_mixes_on_a_full_server(port)
   try_largest_mixes_beside_a_stalled_caller(port)
 }
