@@ -17,12 +17,16 @@ data Options is cli.Cli {
 fn main() {
   Options { listen: address } = cli.read<Options>("mixer")
 
+  // Left to itself, the listener lets a few more callers in on each core than there's memory for.
+  // It keeps to a number that it's given, across all the cores.
+  max_connections = talk.options.effective_max_connections()
+
   // Mixes share nothing, so each core serves its own.
   cores.each(cores.count(), _ => {
     has_listened = listener.serve(
       address.host,
       address.port,
-      talk.options,
+      listener.Options { ..talk.options, max_connections },
       port => Console.line("listening on {address.line_with_port(port)}"),
       connection => talk.handle_connection(edit connection),
       talk.send_goodbye,
