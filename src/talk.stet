@@ -31,6 +31,7 @@ pub fn handle_connection(edit connection: listener.Connection) {
   }
 
   claim never uses protocol.encode_block except [send_block]
+  claim never uses send_block except [send_ready_audio]
 
   // `done` gives just as many frames, and clamped samples, as have been sent.
   claim before protocol.done_line(length, clamped) {
@@ -114,6 +115,10 @@ fn run_command(edit mixer: Mixer, command: Command, payload: [u8]) -> Text {
 // One line can declare days of silence, so this holds a block at a time and lets other mixes run.
 fn send_ready_audio(edit connection: listener.Connection, edit mixer: Mixer) {
   claim before send_block(_, block) { block.position == old mixer.mixed + frames_sent() }
+
+  // Each block is sent just as it was mixed.
+  claim before send_block(_, block) { last Mixer.mix_next returned some(block) }
+
   claim if succeeds {
     mixer.is_caught_up()
       and mixer.mixed == old mixer.mixed + frames_sent()
