@@ -38,6 +38,25 @@ pub fn handle_connection(edit connection: listener.Connection) {
     length == frames_sent() and clamped == clamped_sent()
   }
 
+  // Each command that's read is run once, with the bytes that came after it.
+  claim before run_command(_, command, payload) {
+    last protocol.parse_command returned some(command)
+      and last listener.Connection.read_exact returned payload
+  }
+
+  claim before listener.Connection.read_line(_, _) {
+    run_command.calls.size == listener.Connection.read_line.calls.size
+  }
+
+  // Nothing else changes a track or the ducking.
+  claim never uses Mixer.open_track except [run_command]
+  claim never uses Mixer.add_frames except [run_command]
+  claim never uses Mixer.add_silence except [run_command]
+  claim never uses Mixer.change_volume except [run_command]
+  claim never uses Mixer.change_pan except [run_command]
+  claim never uses Mixer.set_ducking except [run_command]
+  claim never uses Mixer.end_track except [run_command]
+
   var mixer = Mixer.new()
   loop {
     // All that can be mixed has been sent, before the next command is read.
@@ -66,20 +85,21 @@ fn run_command(edit mixer: Mixer, command: Command, payload: [u8]) -> Text {
   claim never panics
   claim if fails { identical(mixer, old mixer) }
 
-  // Each command is handed to the mixer just as it was read.
+  // Each command is handed to the mixer just as it was read, and only succeeds if that accepts it.
   claim if succeeds {
     match command {
-      :open(name, role, channels, start) => Mixer.open_track(_, name, role, channels, start) called
+      :open(name, role, channels, start) =>
+        Mixer.open_track(_, name, role, channels, start) returned _
       :samples(name, position, _) => any Mixer.add_frames(_, track, at, frames) returned _ {
         track == name
           and at == position
           and frames == protocol.decode_frames(payload, (old mixer).channels_of(name))
       }
-      :silence(name, position, length) => Mixer.add_silence(_, name, position, length) called
-      :volume(name, change) => Mixer.change_volume(_, name, change) called
-      :pan(name, change) => Mixer.change_pan(_, name, change) called
-      :duck(settings) => Mixer.set_ducking(_, settings) called
-      :end(name, position) => Mixer.end_track(_, name, position) called
+      :silence(name, position, length) => Mixer.add_silence(_, name, position, length) returned _
+      :volume(name, change) => Mixer.change_volume(_, name, change) returned _
+      :pan(name, change) => Mixer.change_pan(_, name, change) returned _
+      :duck(settings) => Mixer.set_ducking(_, settings) returned _
+      :end(name, position) => Mixer.end_track(_, name, position) returned _
       :finish => identical(mixer, old mixer)
         and any Mixer.final_length(_) returned length {
           result == protocol.done_line(length, mixer.clamped)
