@@ -33,6 +33,9 @@ pub type Mixer {
   // The output doesn't run past the last track's end.
   claim if @open.is_empty() { @mixed <= @last_end }
 
+  // An ended track only takes up a place until it has been mixed.
+  claim every track in @ended { @mixed < track.covered }
+
   // No track holds more than `lead` frames.
   claim every track in @open { track.holds_only(@mixed, @mixed + @lead) }
   claim every track in @ended { track.holds_only(@mixed, @mixed + @lead) }
