@@ -454,6 +454,17 @@ test "a caller is told when the server is full, and the mixes under way carry on
   })
 }
 
+test "a full server gives a newcomer the place of a caller that has sent nothing" with scenarios {
+  scenarios.run(serve_two_callers, () => {
+    expect send_on("mixing", "open a effect mono 0\n") == "ok\n"
+    expect send("") == ""
+    wait(6s)
+    expect send_on("newcomer", "open a effect mono 0\n") == "ok\n"
+    expect_last_reply("", "error full\n")
+    expect send_on("mixing", "end a 0\n") == "ok\n"
+  })
+}
+
 test "a caller may leave its audio unread for most of a minute, but no longer" with scenarios {
   (pause, is_kept) = each((50s, true), (70s, false))
   with_server(() => {
@@ -478,6 +489,18 @@ test "a shutdown tells an idle caller, and doesn't wait for it" with scenarios {
     send_sigterm()
     expect since.exit_codes() == [0]
     expect checkpoint().at - since.at < 1000
+    expect_last_reply("", "error shutting-down\n")
+  })
+}
+
+test "a shutdown tells a caller that's in the middle of a command" with scenarios {
+  unfinished = each("end a", "samples a 0 4\nxy")
+  with_server(() => {
+    expect send("open a effect mono 0\n{unfinished}") == "ok\n"
+    since = checkpoint()
+    send_sigterm()
+    expect since.exit_codes() == [0]
+    expect checkpoint().at - since.at <= 4000
     expect_last_reply("", "error shutting-down\n")
   })
 }

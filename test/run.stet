@@ -85,9 +85,13 @@ fn run_largest_mix(socket: net.Conn, seed: Int) {
   check(caller.received == length, "the output has the wrong length")
 }
 
-fn start_server(port: net.Port, variables: List<exec.EnvVar> = []) -> exec.Child {
+fn server_command(address: Str) -> exec.Command {
   program = Env.get("PROGRAM") else panic("PROGRAM isn't set")
-  command = exec.any_program(program, ["--listen", "127.0.0.1:{port}"])
+  exec.any_program(program, ["--listen", address])
+}
+
+fn start_server(port: net.Port, variables: List<exec.EnvVar> = []) -> exec.Child {
+  command = server_command("127.0.0.1:{port}")
   options = exec.Start { output: :pipe, error: :inherit, settings: variables }
   :started(server) = exec.start(command, options) else panic("the server didn't start")
   if Exec.stream(server, :output)?.next() is none { panic("the server didn't start") }
@@ -159,8 +163,18 @@ fn try_each_size_of_server(port: net.Port) {
   }
 }
 
+fn try_starts_that_fail(port: net.Port) {
+  server = start_server(port)
+  second = exec.run(server_command("127.0.0.1:{port}"), timeout: 10s)
+  check(second.status is :exited(1), "a server whose port was taken didn't exit with 1")
+  misspelled = exec.run(server_command("nowhere"), timeout: 10s)
+  check(misspelled.status is :exited(2), "a server with a bad option didn't exit with 2")
+  stop_server(server)
+}
+
 fn main() {
   port = settings.port("PORT") else panic("PORT isn't set")
+  try_starts_that_fail(port)
   try_each_size_of_server(port)
   try_largest_mixes_on_a_full_server(port)
   try_largest_mixes_beside_a_stalled_caller(port)
