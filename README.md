@@ -6,7 +6,9 @@ samples and music that dips under speech.
     stet build
     tmp/main --listen 127.0.0.1:9000
 
-There's no sign-in or encryption, so listen only where you trust the callers.
+There's no sign-in or encryption, so listen only where you trust the callers. The server takes one
+mix at a time for each 128 MiB of its memory, and always at least one. That memory is the machine's
+or the container's, unless you set a limit such as `STET_MEMORY=2G`.
 
 ## An example
 This writes mix.wav: three seconds of a low tone, which fades in and out, and dips under a high one.
@@ -95,7 +97,8 @@ their volume. A full dip takes ATTACK frames, and coming back takes RELEASE. Tho
 The server closes the connection, and the mix is lost, after `error bad-command` (which includes a
 number that's out of range, or a line over 256 bytes), `error idle` (10 minutes between commands, or
 one in the middle of one), `error full` and `error shutting-down`. It also drops a caller that
-leaves its replies unread for a minute. A mix is only complete if it ends with `done`.
+leaves its replies unread for a minute, or that's still being sent audio a few seconds into a
+shutdown. A mix is only complete if it ends with `done`.
 
 ## What's proved
 The proofs start from a command that has been read, and stop at the bytes that are handed to the
@@ -106,12 +109,15 @@ connection. They assume that memory doesn't run out, and trust Stet's own librar
   read, it has been sent up to the first such position, or with no track open, to the furthest end
   of any track.
 - The audio is sent from position 0 with no gap and no repeat, in blocks of at most 8,192 frames.
+  Each block is sent just as it was mixed.
 - `done` only comes once every track has ended. Its length is the furthest end, and is exactly the
   number of frames that have been sent. Its clamped count is the total of those blocks' counts.
 
 **Commands**
+- Each command that's read is run once, with the bytes that followed it, and only succeeds if the
+  mixer accepted it. Nothing but a command and the mixing changes a track.
 - The mixer accepts a command exactly when it's in order, on time and within the limits. A refused
-  one leaves the mix as it was.
+  one leaves the mix as it was. An ended track counts toward the limit only until it's mixed.
 - `samples`, `silence`, `end` and each instruction change only the track that they name. Every other
   open track stays as it was, and an ended track still plays what it supplied.
 - A block that's in order is told to wait exactly when it's too far ahead, and never if it's the one
@@ -123,9 +129,9 @@ connection. They assume that memory doesn't run out, and trust Stet's own librar
 - A volume, fade or pan changes nothing before its position, and sets the level from there until the
   next one. A fade starts from the level that it finds, stays within a millionth of a straight line,
   never overshoots, and is at its target at its end.
-- Each output sample is the sum of the tracks at their volumes, pans and dip, in millionths, rounded
-  to the nearest sample. One that fits 16 bits is kept, and any other becomes the nearest limit and
-  is counted.
+- Each output sample is the sum of the tracks at their volumes, pans and dip, rounded to the nearest
+  sample. Each level, and each volume times its pan, is first cut to whole millionths. A sum that
+  fits 16 bits is kept, and any other becomes the nearest limit and is counted.
 - Only background tracks dip, and never below LEVEL. They're all the way down once a voice has been
   active for ATTACK frames, and at full volume when none has been loud for HOLD + RELEASE frames.
 - No sum can overflow. Parsing a command, carrying it out and mixing never panic.
@@ -140,6 +146,8 @@ connection. They assume that memory doesn't run out, and trust Stet's own librar
 - **The connection.** Slow, silent and simultaneous callers, a full server and shutting down are
   tested on a simulated network. test/run.stet runs four of the largest mixes at once through the
   built server.
+- **Memory.** test/run.stet also counts the mixes that servers of several sizes let in, and fills a
+  small one with the largest mixes, which all have to finish.
 
 The mixer is also compared with a slow model, written apart from the code and its claims, on
 generated interleavings of tracks and instructions. Some of those runs shorten the lead to six
