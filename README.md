@@ -115,7 +115,7 @@ connection. They assume that memory doesn't run out, and trust Stet's own librar
 
 **Commands**
 - Each command that's read is run once, with the bytes that followed it, and only succeeds if the
-  mixer accepted it. Nothing but a command and the mixing changes a track.
+  mixer accepted it. No other code gives the mixer a command.
 - The mixer accepts a command exactly when it's in order, on time and within the limits. A refused
   one leaves the mix as it was. An ended track counts toward the limit only until it's mixed.
 - `samples`, `silence`, `end` and each instruction change only the track that they name. Every other

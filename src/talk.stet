@@ -48,7 +48,7 @@ pub fn handle_connection(edit connection: listener.Connection) {
     run_command.calls.size == listener.Connection.read_line.calls.size
   }
 
-  // Nothing else changes a track or the ducking.
+  // No other code gives the mixer a command.
   claim never uses Mixer.open_track except [run_command]
   claim never uses Mixer.add_frames except [run_command]
   claim never uses Mixer.add_silence except [run_command]
