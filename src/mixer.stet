@@ -13,40 +13,40 @@ pub type Mixer {
   // How far past `mixed` a track's samples may reach. Only tests make it shorter.
   pub readonly lead: FrameCount = max_lead,
 
-  pub readonly mixed: Position = 0,  // All that comes before this has been returned.
-  pub readonly clamped: Size = 0,    // How many samples of the output have been clamped.
-  last_end: Position = 0,            // The furthest position at which a track has ended.
+  pub readonly settled: Position = 0,  // All that comes before this has been mixed.
+  pub readonly clamped: Size = 0,      // How many samples of the output have been clamped.
+  last_end: Position = 0,              // The furthest position at which a track has ended.
   open: List<Track> = [],
   ended: List<Track> = [],  // Those that end after `mixed`, and so have more to play.
   ducker: Ducker = Ducker.new(Ducking {}),
 }
   // Nothing has been mixed that an open track has yet to cover.
-  claim every track in @open { @mixed <= track.covered }
+  claim every track in @open { @settled <= track.covered }
 
   // These keep the clamped count and the sums from overflowing.
-  claim @clamped <= 2 * @mixed
+  claim @clamped <= 2 * @settled
   claim @open.size + @ended.size <= max_tracks
 
   // The ducking has heard every frame of the output, once.
-  claim @ducker.loud.size == @mixed
+  claim @ducker.loud.size == @settled
 
   // The output doesn't run past the last track's end.
-  claim if @open.is_empty() { @mixed <= @last_end }
+  claim if @open.is_empty() { @settled <= @last_end }
 
   // An ended track only takes up a place until it has been mixed.
-  claim every track in @ended { @mixed < track.covered }
+  claim every track in @ended { @settled < track.covered }
 
   // No track holds more than `lead` frames.
-  claim every track in @open { track.holds_only(@mixed, @mixed + @lead) }
-  claim every track in @ended { track.holds_only(@mixed, @mixed + @lead) }
+  claim every track in @open { track.holds_only(@settled, @settled + @lead) }
+  claim every track in @ended { track.holds_only(@settled, @settled + @lead) }
   claim every method { @lead == old @lead }
 
   // No instruction begins before the mix gets to it.
-  claim every track in @open { track.can_play_from(@mixed) }
-  claim every track in @ended { track.can_play_from(@mixed) }
+  claim every track in @open { track.can_play_from(@settled) }
+  claim every track in @ended { track.can_play_from(@settled) }
 
   // Only mixing moves the output on, and only a track's end can change its length.
-  claim every method except [mix_next] { @mixed == old @mixed and @clamped == old @clamped }
+  claim every method except [mix_next] { @settled == old @settled and @clamped == old @clamped }
   claim every method except [end_track] { @last_end == old @last_end }
 
   // Only ending a track stops the mix from waiting for it.
@@ -65,7 +65,7 @@ pub type Mixer {
   }
 
 pub fn Mixer.new() -> Mixer {
-  claim result.lead == max_lead and result.mixed == 0 and result.clamped == 0
+  claim result.lead == max_lead and result.settled == 0 and result.clamped == 0
 
   Mixer {}
 }
@@ -99,7 +99,7 @@ fn Mixer.index_of(self, name: Str) -> Size {
 }
 
 fn Mixer.check_not_late(self, position: Position) {
-  if position < @mixed { fail Refusal.late(@mixed) }
+  if position < @settled { fail Refusal.late(@settled) }
 }
 
 // ## Tracks
@@ -116,7 +116,7 @@ pub fn Mixer.channels_of(self, name: Str) -> Channels {
 pub fn Mixer.open_track(edit self, name: Str, role: Role, channels: Channels, start: Position) {
   claim succeeds
     == (not (old self).is_open(name)
-      and start >= @mixed
+      and start >= @settled
       and old @open.size + @ended.size < max_tracks)
   claim if fails { identical(self, old self) }
   claim if succeeds {
@@ -155,7 +155,7 @@ pub fn Mixer.add_frames(edit self, name: Str, position: Position, frames: [Frame
   claim if fails { identical(self, old self) }
   claim succeeds
     == ((old self).has_reached(name, position)
-      and position + frames.size <= min(@mixed + @lead, max_position))
+      and position + frames.size <= min(@settled + @lead, max_position))
   claim if succeeds {
     @has_reached(name, position + frames.size) and @differs_only_in(name, old self)
   }
@@ -166,18 +166,18 @@ pub fn Mixer.add_frames(edit self, name: Str, position: Position, frames: [Frame
 
   // A block that's in order is told to wait if it's too far ahead, and for no longer than it must.
   claim if (old self).has_reached(name, position)
-      and @mixed + @lead < position + frames.size <= max_position {
+      and @settled + @lead < position + frames.size <= max_position {
     fails :wait(_)
   }
 
-  claim if fails :wait(until) { until > @mixed and position + frames.size == until + @lead }
+  claim if fails :wait(until) { until > @settled and position + frames.size == until + @lead }
 
   // The track that the mix needs is never told to wait, so the tracks can't all be waiting.
-  claim if position == @mixed { never fails :wait(_) }
+  claim if position == @settled { never fails :wait(_) }
 
   index = @index_of(name)
   end = @open[index].end_of_next(position, frames.size)
-  if end > @mixed + @lead { fail Refusal.wait(until: end - @lead) }
+  if end > @settled + @lead { fail Refusal.wait(until: end - @lead) }
   @open[index].add_frames(position, frames)
 }
 
@@ -197,7 +197,7 @@ pub fn Mixer.end_track(edit self, name: Str, position: Position) {
   index = @index_of(name)
   @open[index].check_in_order(position)
   track = @open.remove(index)
-  if position > @mixed { @ended.push(track) }
+  if position > @settled { @ended.push(track) }
   @last_end = max(@last_end, position)
 }
 
@@ -205,7 +205,7 @@ pub fn Mixer.end_track(edit self, name: Str, position: Position) {
 pub fn Mixer.final_length(self) -> Position {
   claim succeeds == @open.is_empty()
   claim if succeeds { result == @last_end }
-  claim if succeeds and @is_caught_up() { result == @mixed }
+  claim if succeeds and @is_caught_up() { result == @settled }
 
   if @open.first() is some(track) { fail Refusal.still_open(track.name) }
   @last_end
@@ -214,12 +214,12 @@ pub fn Mixer.final_length(self) -> Position {
 // ## Instructions
 
 pub fn Mixer.change_volume(edit self, name: Str, change: VolumeChange) {
-  claim if succeeds { change.position >= @mixed } else { identical(self, old self) }
+  claim if succeeds { change.position >= @settled } else { identical(self, old self) }
   claim @differs_only_in(name, old self)
   claim succeeds
-    == (change.position >= @mixed
+    == (change.position >= @settled
       and any track in old @open { track.name == name and track.volume.has_room() })
-  claim if fails and (old self).is_open(name) and change.position >= @mixed {
+  claim if fails and (old self).is_open(name) and change.position >= @settled {
     fails :too_many_changes
   }
 
@@ -233,12 +233,12 @@ pub fn Mixer.change_volume(edit self, name: Str, change: VolumeChange) {
 }
 
 pub fn Mixer.change_pan(edit self, name: Str, change: PanChange) {
-  claim if succeeds { change.position >= @mixed } else { identical(self, old self) }
+  claim if succeeds { change.position >= @settled } else { identical(self, old self) }
   claim @differs_only_in(name, old self)
   claim succeeds
-    == (change.position >= @mixed
+    == (change.position >= @settled
       and any track in old @open { track.name == name and track.pan.has_room() })
-  claim if fails and (old self).is_open(name) and change.position >= @mixed {
+  claim if fails and (old self).is_open(name) and change.position >= @settled {
     fails :too_many_changes
   }
 
@@ -253,7 +253,7 @@ pub fn Mixer.change_pan(edit self, name: Str, change: PanChange) {
 
 // The settings are for the whole mix, so they're late once any of it has been returned.
 pub fn Mixer.set_ducking(edit self, settings: Ducking) {
-  claim succeeds == (@mixed == 0)
+  claim succeeds == (@settled == 0)
   claim if succeeds { @ducker == Ducker.new(settings) } else { identical(self, old self) }
   claim identical(@open, old @open) and identical(@ended, old @ended)
 
@@ -269,9 +269,9 @@ fn Mixer.ready(self) -> Position { @open.min_by(track => track.covered)?.covered
 // The mix only stops for a track that it needs, or exactly at the last track's end.
 pub spec fn Mixer.is_caught_up(self) -> Bool {
   if @open.is_empty() {
-    @mixed == @last_end
+    @settled == @last_end
   } else {
-    any track in @open { track.covered == @mixed }
+    any track in @open { track.covered == @settled }
   }
 }
 
@@ -287,7 +287,7 @@ spec fn count_playing(tracks: [Track], input: Input, position: Position) -> Int 
 // Whether each position that's still to be mixed has the inputs that it had, apart from silent
 // ones.
 spec fn Mixer.will_sound_like(self, before: Mixer) -> Bool {
-  every position in @mixed..max_position {
+  every position in @settled..max_position {
     every input: Input {
       input.frame == Frame {}
         or count_playing(@open, input, position) + count_playing(@ended, input, position)
@@ -309,9 +309,9 @@ pub fn Mixer.mix_next(edit self, max_frames: Size) -> Block? {
 
   // Each block starts where the one before it ended.
   claim if result is some(block) {
-    block.position == old @mixed and @mixed == block.position + block.frames.size
+    block.position == old @settled and @settled == block.position + block.frames.size
   } else {
-    @mixed == old @mixed
+    @settled == old @settled
   }
 
   claim if result is some(block) { 1 <= block.frames.size <= max_frames }
@@ -319,7 +319,7 @@ pub fn Mixer.mix_next(edit self, max_frames: Size) -> Block? {
 
   // The ducking goes by the voices at each frame's own position.
   claim @ducker.settings == old @ducker.settings and (old @ducker.loud).is_prefix_of(@ducker.loud)
-  claim every position in old @mixed..@mixed {
+  claim every position in old @settled..@settled {
     @ducker.loud[position]
       == has_loud_voice((old self).inputs_at(position), @ducker.settings.threshold)
   }
@@ -344,12 +344,12 @@ pub fn Mixer.mix_next(edit self, max_frames: Size) -> Block? {
   // What's still to come isn't disturbed, so it doesn't matter where a block ends.
   claim @will_sound_like(old self)
   claim @open.size == old @open.size
-    and every i, track in @open { track.plays_like((old @open)[i], @mixed) }
+    and every i, track in @open { track.plays_like((old @open)[i], @settled) }
 
   claim (result is none) == (old self).is_caught_up()
   claim if result is none { identical(self, old self) }
 
-  start = @mixed
+  start = @settled
   end: Position = min(@ready(), start + max_frames)
   if end == start { return none }
 
@@ -371,7 +371,7 @@ pub fn Mixer.mix_next(edit self, max_frames: Size) -> Block? {
   }
 
   block = Block.new(start, sums)
-  @mixed = end
+  @settled = end
   @clamped += block.clamped
   block
 }

@@ -188,7 +188,7 @@ fn Trial.send_waiting_blocks(edit self) {
 
 fn Trial.take_step(edit self, name: Str, step: Step) {
   at: Position = match step {
-    :open(_, ahead) | :fade(ahead, _, _) | :pan(ahead, _) => max(@mixer.mixed + ahead - 1, 0)
+    :open(_, ahead) | :fade(ahead, _, _) | :pan(ahead, _) => max(@mixer.settled + ahead - 1, 0)
     :frames(aim, _, _) | :silence(aim, _) | :end(aim) => aim.at(@covered(name))
   }
 

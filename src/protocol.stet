@@ -141,7 +141,7 @@ pub fn refusal_line(refusal: Refusal) -> Text {
     :name_taken => "error name-taken\n"
     :too_many_tracks => "error too-many-tracks\n"
     :too_many_changes => "error too-many-changes\n"
-    :late(mixed) => "error late {mixed}\n"
+    :late(settled) => "error late {settled}\n"
     :out_of_order(expected) => "error out-of-order {expected}\n"
     :too_long => "error too-long\n"
     :partial_frame => "error partial-frame\n"

@@ -7,7 +7,7 @@ pub type Refusal =
   | name_taken
   | too_many_tracks
   | too_many_changes
-  | late(mixed: Position)             // The position has already been mixed.
+  | late(settled: Position)           // The position has already been mixed.
   | out_of_order(expected: Position)  // The position isn't where the track has got to.
   | too_long                          // The track would pass `max_position`.
   | partial_frame

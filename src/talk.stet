@@ -61,7 +61,7 @@ pub fn handle_connection(edit connection: listener.Connection) {
   loop {
     // All that can be mixed has been sent, before the next command is read.
     invariant mixer.is_caught_up()
-    invariant mixer.mixed == frames_sent() and mixer.clamped == clamped_sent()
+    invariant mixer.settled == frames_sent() and mixer.clamped == clamped_sent()
 
     connection.mark_idle()
     line = connection.read_line(protocol.max_line_size)
@@ -134,19 +134,19 @@ fn run_command(edit mixer: Mixer, command: Command, payload: [u8]) -> Text {
 
 // One line can declare days of silence, so this holds a block at a time and lets other mixes run.
 fn send_ready_audio(edit connection: listener.Connection, edit mixer: Mixer) {
-  claim before send_block(_, block) { block.position == old mixer.mixed + frames_sent() }
+  claim before send_block(_, block) { block.position == old mixer.settled + frames_sent() }
 
   // Each block is sent just as it was mixed.
   claim before send_block(_, block) { last Mixer.mix_next returned some(block) }
 
   claim if succeeds {
     mixer.is_caught_up()
-      and mixer.mixed == old mixer.mixed + frames_sent()
+      and mixer.settled == old mixer.settled + frames_sent()
       and mixer.clamped == old mixer.clamped + clamped_sent()
   }
 
   while mixer.mix_next(max_output_frames) is some(block) {
-    invariant mixer.mixed == old mixer.mixed + frames_sent()
+    invariant mixer.settled == old mixer.settled + frames_sent()
     invariant mixer.clamped == old mixer.clamped + clamped_sent()
 
     _ = send_block(edit connection, block)
