@@ -3,7 +3,10 @@ part of ducking
 // Each active frame deepens the dip by one attack step.
 proof fn dips_steadily(settings: Ducking, loud: [Bool], frames: Int) {
   require 0 <= frames <= settings.attack
-  require every position in loud.size - frames..loud.size { settings.is_active(loud, position) }
+  require every position in loud.size - settings.early - frames..loud.size - settings.early {
+    settings.is_active(loud, position)
+  }
+
   decreases frames
   claim settings.depth_after(loud) >= frames * settings.release
 
@@ -14,7 +17,7 @@ proof fn dips_steadily(settings: Ducking, loud: [Bool], frames: Int) {
 proof fn rises_steadily(settings: Ducking, loud: [Bool], frames: Int) {
   require 0 <= frames <= settings.release
   require every at, is_loud in loud {
-    if is_loud { at < loud.size - settings.hold - frames }
+    if is_loud { at < loud.size - settings.early - settings.hold - frames }
   }
 
   decreases frames
