@@ -330,6 +330,55 @@ test "the loudest possible mix is clamped on the right side of zero" with scenar
   })
 }
 
+// ## Dipping early
+
+// How `readable` shows a block with no clamping, and with both sides the same.
+fn audio(position: Int, values: [Int]) -> Text {
+  "audio {position} {4 * values.size} 0{values.map(value => " ({value},{value})").join("")}\n"
+}
+
+test "the background dips before a voice, and `finish` returns what was held back" with scenarios {
+  with_server(() => {
+    set_up(["duck 0.5 300 2 0 2 2", "open bed background mono 0", "open host voice mono 4"])
+    expect send(samples("bed", 0, [1000; 8])) == audio(0, [1000, 1000]) + "ok\n"
+    expect send(samples("host", 4, [2000])) == audio(2, [750]) + "ok\n"
+    set_up(["end bed 8"])
+    expect send("end host 5\n") == audio(3, [500, 2500, 750]) + "ok\n"
+    expect_last_reply("finish\n", audio(6, [1000, 1000]) + "done 8 0\n")
+  })
+}
+
+test "a program that opens with speech starts with its music down" with scenarios {
+  with_server(() => {
+    set_up(["duck 0.5 300 4 0 2 2", "open bed background mono 0", "open host voice mono 0"])
+    expect send(concat([samples("bed", 0, [1000; 8]), samples("host", 0, [2000])])) == "ok\nok\n"
+    set_up(["end bed 8"])
+    expect send("end host 1\n") == audio(0, [2625, 875, 1000, 1000, 1000, 1000]) + "ok\n"
+    expect_last_reply("finish\n", audio(6, [1000, 1000]) + "done 8 0\n")
+  })
+}
+
+test "a mix that's shorter than its look-ahead all comes with `finish`" with scenarios {
+  with_server(() => {
+    set_up(["duck 0.5 300 1 0 1 96000", "open a effect mono 0", "volume a 0 2"])
+    expect send(samples("a", 0, [1, 30000])) == "ok\n"
+    expect send("duck 0.5 300 1 0 1\n") == "error late 2\n"
+    set_up(["end a 2"])
+    expect_last_reply("finish\n", "audio 0 8 2 (2,2) (32767,32767)\ndone 2 2\n")
+  })
+}
+
+test "tracks and changes give up their places once they're settled" with scenarios {
+  with_server(() => {
+    set_up(["duck 0.5 300 1 0 1 100", "open slow effect mono 0"])
+    for _ in 0..31 { set_up(["open clip effect mono 1", "end clip 1"]) }
+    expect send("open clip effect mono 1\n") == "error too-many-tracks\n"
+    expect send("pan slow 0 1\n".repeat(4097)) == "ok\n".repeat(4096) + "error too-many-changes\n"
+    set_up(["silence slow 0 1", "open clip effect mono 1", "pan slow 1 0"])
+    expect send("pan slow 0 0\n") == "error late 1\n"
+  })
+}
+
 // ## Waiting
 
 test "a track that runs too far ahead waits until the position that it's told" with scenarios {
@@ -391,6 +440,8 @@ test "a bad line closes the connection" with scenarios {
     "open a drums mono 0",
     "duck 1.5 0 1 0 1",
     "duck 0.5 0 0 0 1",
+    "duck 0.5 300 2 0 2 96001",
+    "duck 0.5 300 2 0 2 2 2",
     "fade a 0 1 0.0000001",
     "open a! effect mono 0",
     "open a effect mono -1",

@@ -1,34 +1,36 @@
 // One mix: its tracks, and how far it has got. Nothing here waits or uses a port.
-import ./bus { Bus, Input, Role, Side, exact_sum, has_loud_voice }
-import ./ducking { Ducker, Ducking }
+import ./bus { Bus, Input, Role }
+import ./ducking { Ducking }
 import ./envelope { PanChange, VolumeChange }
-import ./output { Block, is_clamped_from, overloud_sides }
+import ./master { Master }
+import ./output { Block }
 import ./refusal { Refusal }
 import ./track { Channels, Track }
-import ./units { Frame, FrameCount, Position, Sum, max_lead, max_position, max_tracks }
+import ./units { Frame, FrameCount, Position, max_lead, max_position, max_tracks }
 
 part lemmas/mixer
 
 pub type Mixer {
-  // How far past `mixed` a track's samples may reach. Only tests make it shorter.
+  // How far past the returned audio a track's samples may reach. Only tests make it shorter.
   pub readonly lead: FrameCount = max_lead,
 
   pub readonly settled: Position = 0,  // All that comes before this has been mixed.
-  pub readonly clamped: Size = 0,      // How many samples of the output have been clamped.
   last_end: Position = 0,              // The furthest position at which a track has ended.
   open: List<Track> = [],
-  ended: List<Track> = [],  // Those that end after `mixed`, and so have more to play.
-  ducker: Ducker = Ducker.new(Ducking {}),
+  ended: List<Track> = [],  // Those that end after `settled`, and so have more to play.
+  pub readonly master: Master = Master.new(Ducking {}),
+  pub readonly is_finished: Bool = false,
 }
   // Nothing has been mixed that an open track has yet to cover.
   claim every track in @open { @settled <= track.covered }
 
-  // These keep the clamped count and the sums from overflowing.
-  claim @clamped <= 2 * @settled
+  // This keeps the sums from overflowing.
   claim @open.size + @ended.size <= max_tracks
 
-  // The ducking has heard every frame of the output, once.
-  claim @ducker.loud.size == @settled
+  // The master has heard every settled frame once, and only looks past them when no more can come.
+  claim @settled <= @master.heard <= @settled + @master.look_ahead()
+  claim if @is_finished { @open.is_empty() } else { @master.heard == @settled }
+  claim if @master.heard > @settled { @settled == @last_end }
 
   // The output doesn't run past the last track's end.
   claim if @open.is_empty() { @settled <= @last_end }
@@ -46,8 +48,16 @@ pub type Mixer {
   claim every track in @ended { track.can_play_from(@settled) }
 
   // Only mixing moves the output on, and only a track's end can change its length.
-  claim every method except [mix_next] { @settled == old @settled and @clamped == old @clamped }
+  claim every method except [mix_next] {
+    @settled == old @settled
+      and @master.returned == old @master.returned
+      and @master.clamped == old @master.clamped
+  }
+
   claim every method except [end_track] { @last_end == old @last_end }
+
+  // Only `finish` lets out the audio that's held back.
+  claim every method except [finish] { @is_finished == old @is_finished }
 
   // Only ending a track stops the mix from waiting for it.
   claim every method except [end_track] { @open.size >= old @open.size }
@@ -65,7 +75,8 @@ pub type Mixer {
   }
 
 pub fn Mixer.new() -> Mixer {
-  claim result.lead == max_lead and result.settled == 0 and result.clamped == 0
+  claim result.lead == max_lead and result.settled == 0 and not result.is_finished
+  claim result.master.returned == 0 and result.master.clamped == 0
 
   Mixer {}
 }
@@ -82,7 +93,7 @@ spec fn Mixer.has_reached(self, name: Str, position: Int) -> Bool {
 // Whether all of the mix is as it was, apart from what the named track holds.
 spec fn Mixer.differs_only_in(self, name: Str, before: Mixer) -> Bool {
   identical(@ended, before.ended)
-    and identical(@ducker, before.ducker)
+    and identical(@master, before.master)
     and @open.size == before.open.size
     and every i, track in before.open {
       if track.name == name { @open[i].name == name } else { identical(@open[i], track) }
@@ -114,6 +125,7 @@ pub fn Mixer.channels_of(self, name: Str) -> Channels {
 }
 
 pub fn Mixer.open_track(edit self, name: Str, role: Role, channels: Channels, start: Position) {
+  proved require not @is_finished
   claim succeeds
     == (not (old self).is_open(name)
       and start >= @settled
@@ -122,7 +134,7 @@ pub fn Mixer.open_track(edit self, name: Str, role: Role, channels: Channels, st
   claim if succeeds {
     identical(@open, old @open + [Track.new(name, role, channels, start)])
       and identical(@ended, old @ended)
-      and identical(@ducker, old @ducker)
+      and identical(@master, old @master)
   }
 
   if @open.any(track => track.name == name) { fail Refusal.name_taken }
@@ -151,11 +163,11 @@ pub fn Mixer.add_silence(edit self, name: Str, position: Position, length: Frame
 }
 
 pub fn Mixer.add_frames(edit self, name: Str, position: Position, frames: [Frame]) {
-  proved require frames.size <= @lead
+  proved require frames.size + @master.look_ahead() <= @lead
   claim if fails { identical(self, old self) }
   claim succeeds
     == ((old self).has_reached(name, position)
-      and position + frames.size <= min(@settled + @lead, max_position))
+      and position + frames.size <= min(@master.returned + @lead, max_position))
   claim if succeeds {
     @has_reached(name, position + frames.size) and @differs_only_in(name, old self)
   }
@@ -166,18 +178,20 @@ pub fn Mixer.add_frames(edit self, name: Str, position: Position, frames: [Frame
 
   // A block that's in order is told to wait if it's too far ahead, and for no longer than it must.
   claim if (old self).has_reached(name, position)
-      and @settled + @lead < position + frames.size <= max_position {
+      and @master.returned + @lead < position + frames.size <= max_position {
     fails :wait(_)
   }
 
-  claim if fails :wait(until) { until > @settled and position + frames.size == until + @lead }
+  claim if fails :wait(until) {
+    until > @master.returned and position + frames.size == until + @lead
+  }
 
   // The track that the mix needs is never told to wait, so the tracks can't all be waiting.
   claim if position == @settled { never fails :wait(_) }
 
   index = @index_of(name)
   end = @open[index].end_of_next(position, frames.size)
-  if end > @settled + @lead { fail Refusal.wait(until: end - @lead) }
+  if end > @master.returned + @lead { fail Refusal.wait(until: end - @lead) }
   @open[index].add_frames(position, frames)
 }
 
@@ -192,7 +206,7 @@ pub fn Mixer.end_track(edit self, name: Str, position: Position) {
   }
 
   // What the track has supplied is still played.
-  claim @will_sound_like(old self) and identical(@ducker, old @ducker)
+  claim @will_sound_like(old self) and identical(@master, old @master)
 
   index = @index_of(name)
   @open[index].check_in_order(position)
@@ -201,13 +215,23 @@ pub fn Mixer.end_track(edit self, name: Str, position: Position) {
   @last_end = max(@last_end, position)
 }
 
-// Returns the length of the whole output, once every track has ended.
-pub fn Mixer.final_length(self) -> Position {
+// Says that no more tracks will come, so that `mix_next` returns all the rest.
+pub fn Mixer.finish(edit self) {
   claim succeeds == @open.is_empty()
-  claim if succeeds { result == @last_end }
-  claim if succeeds and @is_caught_up() { result == @settled }
+  claim if succeeds { @is_finished } else { identical(self, old self) }
+  claim identical(@open, old @open) and identical(@ended, old @ended)
+  claim identical(@master, old @master)
 
   if @open.first() is some(track) { fail Refusal.still_open(track.name) }
+  @is_finished = true
+}
+
+// The length of the whole output.
+pub fn Mixer.final_length(self) -> Position {
+  proved require @is_finished
+  claim @open.is_empty() and result == @last_end
+  claim if @is_caught_up() { result == @master.returned }
+
   @last_end
 }
 
@@ -251,14 +275,14 @@ pub fn Mixer.change_pan(edit self, name: Str, change: PanChange) {
   @open[index].change_pan(change)
 }
 
-// The settings are for the whole mix, so they're late once any of it has been returned.
+// The settings are for the whole mix, so they're late once any of it is settled.
 pub fn Mixer.set_ducking(edit self, settings: Ducking) {
   claim succeeds == (@settled == 0)
-  claim if succeeds { @ducker == Ducker.new(settings) } else { identical(self, old self) }
+  claim if succeeds { identical(@master, Master.new(settings)) } else { identical(self, old self) }
   claim identical(@open, old @open) and identical(@ended, old @ended)
 
   @check_not_late(0)
-  @ducker = Ducker.new(settings)
+  @master = Master.new(settings)
 }
 
 // ## Mixing
@@ -266,13 +290,16 @@ pub fn Mixer.set_ducking(edit self, settings: Ducking) {
 // The position up to which everything is known.
 fn Mixer.ready(self) -> Position { @open.min_by(track => track.covered)?.covered else @last_end }
 
-// The mix only stops for a track that it needs, or exactly at the last track's end.
+// The mix only stops for a track that it needs, or exactly at the last track's end. Until it's
+// finished, the audio stops short of there by exactly the look-ahead.
 pub spec fn Mixer.is_caught_up(self) -> Bool {
-  if @open.is_empty() {
-    @settled == @last_end
-  } else {
-    any track in @open { track.covered == @settled }
-  }
+  held = if @is_finished { 0 } else { @master.look_ahead() }
+  @master.returned == max(@settled - held, 0)
+    and if @open.is_empty() {
+      @settled == @last_end
+    } else {
+      any track in @open { track.covered == @settled }
+    }
 }
 
 // What each track plays at a position that hasn't been mixed yet.
@@ -297,48 +324,35 @@ spec fn Mixer.will_sound_like(self, before: Mixer) -> Bool {
   }
 }
 
-// One side of the output at a position, before it's clamped. `ducker` has heard that position.
-spec fn Mixer.sum_at(self, position: Position, side: Side, ducker: Ducker) -> Int {
-  exact_sum(@inputs_at(position), side, ducker.level_at(position))
-}
-
-// Mixes the next stretch, or returns none if it isn't known yet.
+// Mixes the next stretch, or returns none if it isn't known yet. The block is empty if all that's
+// been mixed so far is being held back.
 pub fn Mixer.mix_next(edit self, max_frames: Size) -> Block? {
   require max_frames > 0
   claim never panics
 
-  // Each block starts where the one before it ended.
+  // Each block starts where the one before it ended, and is what the master put out.
   claim if result is some(block) {
-    block.position == old @settled and @settled == block.position + block.frames.size
-  } else {
-    @settled == old @settled
+    block.position == old @master.returned
+      and @master.returned == block.position + block.frames.size
+      and @master.ends_with(block)
   }
 
-  claim if result is some(block) { 1 <= block.frames.size <= max_frames }
-  claim @clamped == old @clamped + (result?.clamped else 0)
-
-  // The ducking goes by the voices at each frame's own position.
-  claim @ducker.settings == old @ducker.settings and (old @ducker.loud).is_prefix_of(@ducker.loud)
-  claim every position in old @settled..@settled {
-    @ducker.loud[position]
-      == has_loud_voice((old self).inputs_at(position), @ducker.settings.threshold)
+  claim if result is some(block) {
+    block.frames.size <= max_frames and @master.heard > old @master.heard
   }
 
-  // Each frame is the exact sum of what the tracks play at its position, clamped and counted.
-  claim if result is some(block) {
-    every i, frame in block.frames {
-      is_clamped_from(frame.left, (old self).sum_at(block.position + i, :left, @ducker))
-        and is_clamped_from(frame.right, (old self).sum_at(block.position + i, :right, @ducker))
+  claim @master.clamped == old @master.clamped + (result?.clamped else 0)
+
+  // The master hears just what the tracks play at each position, and silence after the last one.
+  claim @master.ducking() == (old @master).ducking()
+  claim @master.heard >= old @master.heard
+    and identical(@master.summing.buses[..old @master.heard], old @master.summing.buses)
+  claim every position in old @master.heard..@master.heard {
+    if position < @settled {
+      @master.summing.buses[position].inputs == (old self).inputs_at(position)
+    } else {
+      @master.summing.buses[position].inputs.is_empty()
     }
-  }
-
-  claim if result is some(block) {
-    block.clamped == range_list(0, block.frames.size).sum(
-      i => overloud_sides(
-        (old self).sum_at(block.position + i, :left, @ducker),
-        (old self).sum_at(block.position + i, :right, @ducker),
-      )
-    )
   }
 
   // What's still to come isn't disturbed, so it doesn't matter where a block ends.
@@ -351,7 +365,13 @@ pub fn Mixer.mix_next(edit self, max_frames: Size) -> Block? {
 
   start = @settled
   end: Position = min(@ready(), start + max_frames)
-  if end == start { return none }
+  if end == start {
+    if not @is_finished or @master.returned == end { return none }
+
+    // The silence after the end pushes out the frames that are held back.
+    remaining = end + @master.look_ahead() - @master.heard
+    return @master.add(List.filled(min(remaining, max_frames), Bus.new()))
+  }
 
   var buses = List.filled(end - start, Bus.new())
   play_all(edit @open, start, edit buses)
@@ -362,33 +382,8 @@ pub fn Mixer.mix_next(edit self, max_frames: Size) -> Block? {
   @ended.retain(track => track.covered > end)
 
   prove every i, bus in buses { bus.inputs == (old self).inputs_at(start + i) }
-  sums = duck_all(edit @ducker, buses)
-
-  // This step makes the proof about the clamped count much quicker.
-  prove every i, sum in sums {
-    sum.left == (old self).sum_at(start + i, :left, @ducker)
-      and sum.right == (old self).sum_at(start + i, :right, @ducker)
-  }
-
-  block = Block.new(start, sums)
   @settled = end
-  @clamped += block.clamped
-  block
-}
-
-// Returns each bus's total, with its background ducked.
-fn duck_all(edit ducker: Ducker, buses: [Bus]) -> List<Sum> {
-  spec start = old ducker.loud.size
-  claim never panics
-  claim ducker.settings == old ducker.settings and result.size == buses.size
-  claim ducker.loud
-    == old ducker.loud + buses.map(bus => has_loud_voice(bus.inputs, ducker.settings.threshold))
-  claim every i, bus in buses {
-    result[i].left == exact_sum(bus.inputs, :left, ducker.level_at(start + i))
-      and result[i].right == exact_sum(bus.inputs, :right, ducker.level_at(start + i))
-  }
-
-  buses.map(bus => bus.total(ducker.step(bus.voice_peak)))
+  @master.add(buses)
 }
 
 fn play_all(edit tracks: [Track], start: Position, edit buses: [Bus]) {

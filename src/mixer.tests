@@ -39,10 +39,22 @@ fn model_level(initial: Int, changes: [Change], at: Int) -> Int {
   from + (last.target - from) * (at - last.position) / last.length
 }
 
+fn model_is_loud(tracks: [ModelTrack], threshold: Int, at: Int) -> Bool {
+  tracks.any(track => {
+    frame = track.frames.get(at) else return false
+    volume = model_level(1_000_000, track.fades, at)
+    track.role is :voice
+      and [frame.left, frame.right].any(sample => (sample * volume).abs() > threshold * 1_000_000)
+  })
+}
+
 // Returns each position's left and right sums, before they're clamped.
 fn model_sums(tracks: [ModelTrack], settings: Ducking) -> List<Int> {
-  var sums = List<Int>(), last_loud: Int? = none, dip = 0
-  for at in 0..(tracks.map(track => track.frames.size).max() else 0) {
+  length = tracks.map(track => track.frames.size).max() else 0
+  loud_frames =
+    List.filled_by(length, at => at).filter(at => model_is_loud(tracks, settings.threshold, at))
+  var sums = List<Int>(), dip = 0
+  for at in -settings.early..length {
     var front = [0, 0], back = [0, 0]
     for track in tracks {
       frame = track.frames.get(at) else continue
@@ -55,19 +67,17 @@ fn model_sums(tracks: [ModelTrack], settings: Ducking) -> List<Int> {
         } else {
           front[side] += sample * gain
         }
-
-        if track.role is :voice and (sample * volume).abs() > settings.threshold * 1_000_000 {
-          last_loud = at
-        }
       }
     }
 
     full = settings.attack * settings.release
-    is_active = last_loud is some(loud) and at - loud <= settings.hold
+    is_active = loud_frames.any(loud => -settings.early <= at - loud <= settings.hold)
     dip = (dip + (if is_active { full / settings.attack } else { -full / settings.release })).clamp(
       0,
       full,
     )
+    if at < 0 { continue }
+
     level = 1_000_000 - (1_000_000 - settings.level) * dip / full
     for side in 0..2 {
       exact = F64(front[side] + back[side] * level / 1_000_000) / 1_000_000.0
@@ -78,7 +88,7 @@ fn model_sums(tracks: [ModelTrack], settings: Ducking) -> List<Int> {
   sums
 }
 
-// How much of the output should have been returned.
+// How much of the mix should be settled.
 fn model_ready(tracks: [ModelTrack]) -> Int {
   tracks.filter(track => track.is_open).map(track => track.frames.size).min()
     else (tracks.map(track => track.frames.size).max() else 0)
@@ -92,6 +102,7 @@ data WaitingBlock { step: Step, until: Position }
 type Trial {
   mixer: Mixer,
   lead: FrameCount,
+  look_ahead: Size,
   block_size: Size,
   waiting: Map<Text, WaitingBlock> = Map(),
   tracks: List<ModelTrack> = [],
@@ -119,9 +130,13 @@ fn Trial.tell_mixer(edit self, name: Str, step: Step, at: Position) {
   }
 }
 
+// How much of the output should have been returned, before the mix is finished.
+fn Trial.model_returned(self) -> Int { max(model_ready(@tracks) - @look_ahead, 0) }
+
 // Fails as the mixer should, if the step is to be refused.
 fn Trial.tell_model(edit self, name: Str, step: Step, at: Position) {
   ready = model_ready(@tracks)
+  returned = @model_returned()
   found = @tracks.find_where(track => track.is_open and track.name == name)
   if step is :open(role, _) {
     in_use = @tracks.count(track => track.is_open or track.frames.size > ready)
@@ -141,7 +156,7 @@ fn Trial.tell_model(edit self, name: Str, step: Step, at: Position) {
 
   match step {
     :open(..) => panic("that was handled above")
-    :frames(_, _, count) if at + count - ready > @lead => fail Refusal.wait(at + count - @lead)
+    :frames(_, _, count) if at + count - returned > @lead => fail Refusal.wait(at + count - @lead)
     :frames(_, frames, count) => track.frames.extend(frames[..count])
     :silence(_, length) => track.frames.grow_by(length, Frame {})
     :fade(_, length, target) => track.fades.push(Change { position: at, length, target })
@@ -157,14 +172,17 @@ fn Trial.send(edit self, name: Str, step: Step, at: Position) -> Refusal? {
   @tell_model(name, step, at) catch e { expected = e }
   expect refusal == expected
 
+  @take_audio()
+  expect @output.size == 2 * @model_returned()
+  refusal
+}
+
+fn Trial.take_audio(edit self) {
   while @mixer.mix_next(@block_size) is some(block) {
     expect 2 * block.position == @output.size
     for frame in block.frames { @output.extend([Int(frame.left), Int(frame.right)]) }
     @clamped += block.clamped
   }
-
-  expect @output.size == 2 * model_ready(@tracks)
-  refusal
 }
 
 fn Trial.covered(self, name: Str) -> Int {
@@ -217,8 +235,9 @@ fn Trial.end_all(edit self) {
 }
 
 // The settings of one trial.
-data Setup { block_size: Few, level: Fraction, threshold: Threshold, times: [Few; 3] }
+data Setup { block_size: Few, level: Fraction, threshold: Threshold, times: [Few; 3], early: Few }
 
+// Runs the steps without looking ahead, and then with it. `lead` counts from the settled position.
 fn compare_with_model(steps: [(Name, Step)], setup: Setup, lead: FrameCount) {
   settings = Ducking {
     level: setup.level,
@@ -228,17 +247,26 @@ fn compare_with_model(steps: [(Name, Step)], setup: Setup, lead: FrameCount) {
     release: setup.times[2] + 1,
   }
 
-  var trial = Trial { mixer: Mixer { lead }, lead, block_size: setup.block_size + 1 }
+  run_trial(steps, settings, lead, setup.block_size + 1)
+  run_trial(steps, Ducking { ..settings, early: setup.early }, lead, setup.block_size + 1)
+}
+
+fn run_trial(steps: [(Name, Step)], settings: Ducking, spare_lead: FrameCount, block_size: Size) {
+  look_ahead = settings.early
+  lead = look_ahead + spare_lead
+  var trial = Trial { mixer: Mixer { lead }, lead, look_ahead, block_size }
   trial.mixer.set_ducking(settings)
   for i, name in Name.all { trial.take_step(name.name, :open(Role.all[i], 0)) }
   for (name, step) in steps { trial.take_step(name.name, step) }
   trial.end_all()
+  trial.mixer.finish()
+  trial.take_audio()
 
   sums = model_sums(trial.tracks, settings)
   expect trial.output == sums.map(sum => sum.clamp(-32768, 32767))
   expect 2 * trial.mixer.final_length() == sums.size
   expect trial.clamped == sums.count(sum => not -32768 <= sum <= 32767)
-  expect trial.mixer.clamped == trial.clamped
+  expect trial.mixer.master.clamped == trial.clamped
 }
 
 test "any interleaving, in blocks of any size, gives the model's output" (

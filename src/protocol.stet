@@ -1,6 +1,6 @@
 // The text and bytes that are sent each way. README.md describes them.
 import ./bus { Role }
-import ./ducking { Ducking, Hold, Slope, Threshold }
+import ./ducking { Ducking, Early, Hold, Slope, Threshold }
 import ./envelope { Change, PanChange, VolumeChange }
 import ./output { Block }
 import ./refusal { Refusal }
@@ -51,13 +51,10 @@ pub fn parse_command(line: [u8]) -> Command? {
     )
     ["pan", name, position, side] =>
       :pan(try parse_name(name), try parse_change(position, 0, try parse_pan(side)))
-    ["duck", level, threshold, attack, hold, release] => :duck(Ducking {
-      level: try parse_level(level, 0, unity),
-      threshold: try Threshold.of(try threshold.parse_digits(10)),
-      attack: try Slope.of(try attack.parse_digits(10)),
-      hold: try Hold.of(try hold.parse_digits(10)),
-      release: try Slope.of(try release.parse_digits(10)),
-    })
+    ["duck", level, threshold, attack, hold, release] =>
+      :duck(try parse_ducking(level, threshold, attack, hold, release, early: "0"))
+    ["duck", level, threshold, attack, hold, release, early] =>
+      :duck(try parse_ducking(level, threshold, attack, hold, release, early))
     ["end", name, position] => :end(try parse_name(name), try parse_position(position))
     ["finish"] => :finish
     else => none
@@ -91,6 +88,24 @@ fn parse_pan(word: Str) -> Level? { parse_level(word, -unity, unity) }
 
 fn parse_change(position: Str, length: FrameCount, target: Level) -> Change? {
   Change { position: try parse_position(position), length, target }
+}
+
+fn parse_ducking(
+  level: Str,
+  threshold: Str,
+  attack: Str,
+  hold: Str,
+  release: Str,
+  early: Str,
+) -> Ducking? {
+  Ducking {
+    level: try parse_level(level, 0, unity),
+    threshold: try Threshold.of(try threshold.parse_digits(10)),
+    attack: try Slope.of(try attack.parse_digits(10)),
+    hold: try Hold.of(try hold.parse_digits(10)),
+    release: try Slope.of(try release.parse_digits(10)),
+    early: try Early.of(try early.parse_digits(10)),
+  }
 }
 
 // The signed 16-bit little-endian sample that has this many others before it.

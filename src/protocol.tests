@@ -5,6 +5,7 @@ type Side = Int where -1_000_000 <= it <= 1_000_000
 type UpToMillion = Int where 0 <= it <= 1_000_000
 type OneToMillion = Int where 1 <= it <= 1_000_000
 type Loudness = Int where 0 <= it <= 32768
+type Earliness = Int where 0 <= it <= 96_000
 type ByteCount = Int where 0 <= it <= 262_144
 
 fn decimal(millionths: Int) -> Text {
@@ -46,9 +47,12 @@ test "each number of a duck line goes to its own setting" (
   attack: OneToMillion,
   hold: UpToMillion,
   release: OneToMillion,
+  early: Earliness,
 ) {
   expect parse_command("duck {decimal(level)} {threshold} {attack} {hold} {release}")
-    == :duck(Ducking { level, threshold, attack, hold, release })
+    == :duck(Ducking { level, threshold, attack, hold, release, early: 0 })
+  expect parse_command("duck {decimal(level)} {threshold} {attack} {hold} {release} {early}")
+    == :duck(Ducking { level, threshold, attack, hold, release, early })
 }
 
 test "each number is accepted at both its limits, and refused just past them" {
@@ -73,6 +77,7 @@ test "each number is accepted at both its limits, and refused just past them" {
     ("duck 0 0 # 0 1", ["1", "1000000"], ["0", "1000001"]),
     ("duck 0 0 1 # 1", ["0", "1000000"], ["-1", "1000001"]),
     ("duck 0 0 1 0 #", ["1", "1000000"], ["0", "1000001"]),
+    ("duck 0 0 1 0 1 #", ["0", "96000"], ["-1", "96001"]),
   )
   for word in allowed { expect parse_command(form.replace("#", word)) is not none }
   for word in refused { expect parse_command(form.replace("#", word)) is none }

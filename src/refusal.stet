@@ -2,7 +2,7 @@ import ./units { Position }
 
 // Why a well-formed command wasn't carried out.
 pub type Refusal =
-  | wait(until: Position)  // The block can be sent again once the mix has got this far.
+  | wait(until: Position)  // The block can be sent again once the audio has got this far.
   | no_such_track
   | name_taken
   | too_many_tracks

@@ -35,7 +35,9 @@ pub fn handle_connection(edit connection: listener.Connection) {
 
   // `done` gives just as many frames, and clamped samples, as have been sent.
   claim before protocol.done_line(length, clamped) {
-    length == frames_sent() and clamped == clamped_sent()
+    last Mixer.final_length returned length
+      and length == frames_sent()
+      and clamped == clamped_sent()
   }
 
   // Each command that's read is run once, with the bytes that came after it.
@@ -56,12 +58,13 @@ pub fn handle_connection(edit connection: listener.Connection) {
   claim never uses Mixer.change_pan except [run_command]
   claim never uses Mixer.set_ducking except [run_command]
   claim never uses Mixer.end_track except [run_command]
+  claim never uses Mixer.finish except [run_command]
 
   var mixer = Mixer.new()
   loop {
-    // All that can be mixed has been sent, before the next command is read.
-    invariant mixer.is_caught_up()
-    invariant mixer.settled == frames_sent() and mixer.clamped == clamped_sent()
+    // All that can be returned has been sent, before the next command is read.
+    invariant mixer.is_caught_up() and not mixer.is_finished
+    invariant mixer.master.returned == frames_sent() and mixer.master.clamped == clamped_sent()
 
     connection.mark_idle()
     line = connection.read_line(protocol.max_line_size)
@@ -69,21 +72,26 @@ pub fn handle_connection(edit connection: listener.Connection) {
     // After a bad line, there's no telling where the next command starts.
     command = protocol.parse_command(line) else return connection.send("error bad-command\n")
     payload = connection.read_exact(command.payload_size())
-    reply = run_command(edit mixer, command, payload) catch Refusal(refusal) {
+    run_command(edit mixer, command, payload) catch Refusal(refusal) {
       connection.send(protocol.refusal_line(refusal))
       continue
     }
 
     send_ready_audio(edit connection, edit mixer)
-    connection.send(reply)
-    if command is :finish { return }
+    if mixer.is_finished {
+      return connection.send(protocol.done_line(mixer.final_length(), mixer.master.clamped))
+    }
+
+    connection.send("ok\n")
   }
 }
 
-fn run_command(edit mixer: Mixer, command: Command, payload: [u8]) -> Text {
+fn run_command(edit mixer: Mixer, command: Command, payload: [u8]) {
   proved require payload.size <= protocol.max_payload_size and mixer.lead == max_lead
+  proved require not mixer.is_finished
   claim never panics
   claim if fails { identical(mixer, old mixer) }
+  claim mixer.is_finished == (succeeds and command is :finish)
 
   // Each command is handed to the mixer just as it was read, and only succeeds if that accepts it.
   claim if succeeds {
@@ -100,10 +108,7 @@ fn run_command(edit mixer: Mixer, command: Command, payload: [u8]) -> Text {
       :pan(name, change) => Mixer.change_pan(_, name, change) returned _
       :duck(settings) => Mixer.set_ducking(_, settings) returned _
       :end(name, position) => Mixer.end_track(_, name, position) returned _
-      :finish => identical(mixer, old mixer)
-        and any Mixer.final_length(_) returned length {
-          result == protocol.done_line(length, mixer.clamped)
-        }
+      :finish => Mixer.finish(_) returned _
     }
   }
 
@@ -115,6 +120,7 @@ fn run_command(edit mixer: Mixer, command: Command, payload: [u8]) -> Text {
       + Mixer.change_pan.calls.size
       + Mixer.set_ducking.calls.size
       + Mixer.end_track.calls.size
+      + Mixer.finish.calls.size
     <= 1
 
   match command {
@@ -126,30 +132,28 @@ fn run_command(edit mixer: Mixer, command: Command, payload: [u8]) -> Text {
     :pan(name, change) => mixer.change_pan(name, change)
     :duck(settings) => mixer.set_ducking(settings)
     :end(name, position) => mixer.end_track(name, position)
-    :finish => return protocol.done_line(mixer.final_length(), mixer.clamped)
+    :finish => mixer.finish()
   }
-
-  "ok\n"
 }
 
 // One line can declare days of silence, so this holds a block at a time and lets other mixes run.
 fn send_ready_audio(edit connection: listener.Connection, edit mixer: Mixer) {
-  claim before send_block(_, block) { block.position == old mixer.settled + frames_sent() }
+  claim before send_block(_, block) { block.position == old mixer.master.returned + frames_sent() }
 
   // Each block is sent just as it was mixed.
   claim before send_block(_, block) { last Mixer.mix_next returned some(block) }
 
   claim if succeeds {
     mixer.is_caught_up()
-      and mixer.settled == old mixer.settled + frames_sent()
-      and mixer.clamped == old mixer.clamped + clamped_sent()
+      and mixer.master.returned == old mixer.master.returned + frames_sent()
+      and mixer.master.clamped == old mixer.master.clamped + clamped_sent()
   }
 
   while mixer.mix_next(max_output_frames) is some(block) {
-    invariant mixer.settled == old mixer.settled + frames_sent()
-    invariant mixer.clamped == old mixer.clamped + clamped_sent()
+    invariant mixer.master.returned == old mixer.master.returned + frames_sent()
+    invariant mixer.master.clamped == old mixer.master.clamped + clamped_sent()
 
-    _ = send_block(edit connection, block)
+    if not block.frames.is_empty() { _ = send_block(edit connection, block) }
     if not tasks.yield_now() { fail EndReason.aborted }
   }
 }

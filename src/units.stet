@@ -2,7 +2,7 @@
 
 pub const max_position = 1_000_000_000_000  // about 240 days at 48 kHz
 
-// How far past the mix a track's samples may reach, which is about 5 seconds at 48 kHz.
+// How far past the returned audio a track's samples may reach, which is about 5 seconds at 48 kHz.
 pub const max_lead = 262_144
 
 pub const max_tracks = 32  // counting those that have ended, until they've been mixed
