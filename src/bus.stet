@@ -1,6 +1,6 @@
 // Where the tracks meet, before the background is ducked.
 import ./ducking { Fraction, Threshold }
-import ./units { Frame, Pan, Sum, Volume, max_tracks, unity }
+import ./units { Frame, Pan, Sum, Volume, max_sum, max_tracks, rounded, unity, unscale }
 
 // A voice makes the background dip. An effect neither dips nor causes a dip.
 pub type Role = voice | background | effect
@@ -29,12 +29,6 @@ spec fn background_of(inputs: [Input], side: Side) -> Int {
 
 spec fn foreground_of(inputs: [Input], side: Side) -> Int {
   inputs.sum(input => if input.role is :background { 0 } else { input.scaled(side) })
-}
-
-// Rounds millionths to the nearest sample, and halves away from zero.
-spec fn rounded(millionths: Int) -> Int {
-  size = (2 * millionths.abs() + unity) / (2 * unity)
-  if millionths < 0 { -size } else { size }
 }
 
 // One side of the output before it's clamped, in arithmetic that can't overflow.
@@ -107,16 +101,10 @@ pub fn Bus.total(self, background_level: Fraction) -> Sum {
   claim never panics
   claim result.left == exact_sum(@inputs, :left, background_level)
   claim result.right == exact_sum(@inputs, :right, background_level)
+  claim result.exact_peak() <= max_sum
 
   Sum {
     left: unscale(@foreground.left + @background.left * background_level / unity),
     right: unscale(@foreground.right + @background.right * background_level / unity),
   }
-}
-
-fn unscale(scaled: Int) -> Int {
-  claim result == rounded(scaled)
-  claim 2 * (result * unity - scaled).abs() <= unity
-
-  (scaled + scaled.sign() * (unity / 2)) / unity
 }

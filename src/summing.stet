@@ -1,7 +1,7 @@
 // Turns each bus into a sum, once the ducking has heard far enough past it to know its dip.
 import ./bus { Bus, exact_sum, has_loud_voice }
 import ./ducking { Ducker, Ducking }
-import ./units { Sum }
+import ./units { Sum, max_sum }
 
 pub type Summing {
   pub readonly ducker: Ducker,
@@ -26,6 +26,8 @@ pub type Summing {
     sum.left == exact_sum(@buses[position].inputs, :left, @ducker.level_at(position))
       and sum.right == exact_sum(@buses[position].inputs, :right, @ducker.level_at(position))
   }
+
+  claim every sum in @sums { sum.exact_peak() <= max_sum }
 
 pub fn Summing.new(ducking: Ducking) -> Summing {
   claim result.ducker.settings == ducking and result.buses.is_empty()

@@ -26,3 +26,20 @@ pub type Level = Int where -unity <= it <= 4 * unity
 
 // A frame that's still being mixed, and so may not fit in 16 bits.
 pub data Sum { left: Int = 0, right: Int = 0 }
+
+pub const max_sum = max_tracks * 32768 * 4  // every track at full scale and full volume
+
+pub spec fn Sum.exact_peak(self) -> Int { max(@left.abs(), @right.abs()) }
+
+// Rounds millionths to the nearest sample, and halves away from zero.
+pub spec fn rounded(millionths: Int) -> Int {
+  size = (2 * millionths.abs() + unity) / (2 * unity)
+  if millionths < 0 { -size } else { size }
+}
+
+pub fn unscale(scaled: Int) -> Int {
+  claim result == rounded(scaled)
+  claim 2 * (result * unity - scaled).abs() <= unity
+
+  (scaled + scaled.sign() * (unity / 2)) / unity
+}
