@@ -379,6 +379,97 @@ test "tracks and changes give up their places once they're settled" with scenari
   })
 }
 
+// ## Limiting
+
+test "a limit turns both sides down around a peak" with scenarios {
+  with_server(() => {
+    set_up(["limit 10000 4 8", "open a effect stereo 0"])
+    var values = List<i16>()
+    for at in 0..10 {
+      values.extend([if at == 4 { 20000 } else { 8000 }, -4000])
+    }
+
+    expect send(samples("a", 0, values))
+      == "audio 0 24 0{" (8000,-4000)".repeat(3)} (6000,-3000) (10000,-2000) (5000,-2500)\nok\n"
+    set_up(["end a 10"])
+    expect_last_reply(
+      "finish\n",
+      "audio 6 16 0 (6000,-3000) (7000,-3500) (8000,-4000) (8000,-4000)\ndone 10 0 5 20000\n",
+    )
+  })
+}
+
+test "a peak at the ceiling is untouched, and one past 16 bits isn't clamped" with scenarios {
+  with_server(() => {
+    set_up(["limit 30000 1 1", "open a effect mono 0", "volume a 0 4"])
+    expect send(samples("a", 0, [-32768, 7500, 7501])) == audio(0, [-30000, 30000]) + "ok\n"
+    set_up(["end a 3"])
+    expect_last_reply("finish\n", audio(2, [30000]) + "done 3 0 2 131072\n")
+  })
+}
+
+test "an empty mix with a limit has no peak" with scenarios {
+  line = each("limit 30000 1 1", "limit 1 1 1", "limit 32767 24000 1000000")
+  with_server(() => expect_last_reply("{line}\nfinish\n", "ok\ndone 0 0 0 0\n"))
+}
+
+test "audio stays held back while no track is open, so a later one can turn it down"
+    with scenarios {
+  with_server(() => {
+    set_up(["limit 10000 4 4", "open a effect mono 0"])
+    expect send(samples("a", 0, [8000; 6])) == audio(0, [8000, 8000]) + "ok\n"
+    expect send("finish\n") == "error still-open a\n"
+    set_up(["end a 6"])
+    expect send("open b effect mono 5\n") == "error late 6\n"
+    set_up(["open b effect mono 6", "volume b 6 2"])
+    expect send(samples("b", 6, [20000])) == audio(2, [8000]) + "ok\n"
+    set_up(["end b 7"])
+    expect_last_reply("finish\n", audio(3, [8000, 6000, 4000, 10000]) + "done 7 0 3 40000\n")
+  })
+}
+
+test "a dip and a limit add their look-aheads, whichever comes first" with scenarios {
+  duck = "duck 0.5 300 2 0 2 2"
+  limit = "limit 2000 10 10"
+  (first, second) = each((limit, duck), (duck, limit))
+  with_server(() => {
+    set_up([first, second, "open bed background mono 0", "open host voice mono 4"])
+    expect send(concat([samples("bed", 0, [1000; 8]), samples("host", 4, [2000])])) == "ok\nok\n"
+    set_up(["end bed 8", "end host 5"])
+    expect_last_reply(
+      "finish\n",
+      audio(0, [1000, 1000, 750, 450, 2000, 675, 1000, 1000]) + "done 8 0 3 2500\n",
+    )
+  })
+}
+
+test "a dip or a limit wholly replaces the last of its kind, until it's late" with scenarios {
+  with_server(() => {
+    set_up(["duck 0 0 1 0 1 9", "limit 1 9 9", "open a effect mono 0"])
+    set_up(["duck 0 0 1 0 1", "limit 100 1 1"])
+    expect send(samples("a", 0, [50, 200, 50])) == audio(0, [50, 100]) + "ok\n"
+    expect send("limit 1 1 1\nduck 0 0 1 0 1 9\n") == "error late 3\n".repeat(2)
+    set_up(["end a 3"])
+    expect_last_reply("finish\n", audio(2, [50]) + "done 3 0 1 200\n")
+  })
+}
+
+test "the longest fall is straight from end to end, and so is a long rise" with scenarios {
+  with_server(() => {
+    set_up(["limit 12000 24000 48000", "open a effect mono 0", "volume a 0 4"])
+    var values = List.filled(100_000, i16(3000))
+    values[25_000] = 30_000
+    left = left_side_after(samples("a", 0, values), 0)
+    expect left.size == 76_000 and left[25_000] == 12_000
+
+    // The need is a tenth, which makes the other frames 1200. These are in quarters of a sample.
+    for at, sample in left {
+      line = 4800 + if at < 25_000 { 2 * (25_000 - at) } else { at - 25_000 }
+      if at != 25_000 { expect (4 * sample - min(line, 48_000)).abs() <= 2 }
+    }
+  })
+}
+
 // ## Waiting
 
 test "a track that runs too far ahead waits until the position that it's told" with scenarios {
@@ -403,6 +494,20 @@ test "silence can be declared any distance ahead, but what follows it waits" wit
   with_server(() => {
     set_up(["open host effect mono 0", "open outro effect mono 0", "silence outro 0 100000000"])
     expect send(samples("outro", 100_000_000, [1])) == "wait 99737857\n"
+  })
+}
+
+test "waiting goes by the audio returned, and the largest block that's needed still fits"
+    with scenarios {
+  with_server(() => {
+    set_up(["duck 0.25 300 960 14400 24000 96000", "limit 29204 24000 48000"])
+    set_up(["open a effect mono 0", "open b effect mono 400000", "silence a 0 1000"])
+    expect send("limit 1 1 1\n") == "error late 1000\n"
+    expect left_side_after("silence a 1000 199000\n", 0).size == 80_000
+    expect send(samples("b", 400_000, [1])) == "wait 137857\n"
+    expect left_side_after(samples("a", 200_000, List.filled(131_072, i16(7))), 80_000)
+      == List.filled(120_000, 0) + List.filled(11_072, 7)
+    expect send(samples("b", 400_000, [1])) == "ok\n"
   })
 }
 
@@ -442,6 +547,13 @@ test "a bad line closes the connection" with scenarios {
     "duck 0.5 0 0 0 1",
     "duck 0.5 300 2 0 2 96001",
     "duck 0.5 300 2 0 2 2 2",
+    "limit 0 1 1",
+    "limit 32768 1 1",
+    "limit 1 0 1",
+    "limit 1 24001 1",
+    "limit 1 1 0",
+    "limit 1 1 1000001",
+    "limit 1 1",
     "fade a 0 1 0.0000001",
     "open a! effect mono 0",
     "open a effect mono -1",

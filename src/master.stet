@@ -1,17 +1,22 @@
 // All that happens to the mix as a whole, from its buses to the blocks that are returned.
 import ./bus { Bus }
 import ./ducking { Ducking }
+import ./limiting { Limiter, Limiting }
 import ./output { Block, is_clamped_from, overloud_sides }
 import ./summing { Summing }
 import ./units { Position, Sum, max_position }
 
 pub type Master {
   pub readonly summing: Summing,
+  pub readonly limiter: Limiter?,
   pub readonly heard: Size = 0,         // How many buses have come in.
   pub readonly returned: Position = 0,  // How many frames have gone out.
   pub readonly clamped: Size = 0,       // How many of their samples were clamped.
 }
   claim @heard == @summing.buses.size
+
+  // The limiter is given just what was summed.
+  claim if @limiter is some(limiter) { limiter.sums == @summing.sums }
 
   // It holds back just as many frames as it looks ahead.
   claim @returned == max(@heard - @look_ahead(), 0) and @returned == @output().size
@@ -19,20 +24,27 @@ pub type Master {
   // This keeps the count from overflowing.
   claim @clamped <= 2 * @returned
 
-pub fn Master.new(ducking: Ducking) -> Master {
-  claim result.ducking() == ducking
+  // A limiter leaves nothing to clamp.
+  claim if @limiter is not none { @clamped == 0 }
+
+pub fn Master.new(ducking: Ducking, limiting: Limiting?) -> Master {
+  claim result.ducking() == ducking and result.limiting() == limiting
   claim result.heard == 0 and result.returned == 0 and result.clamped == 0
 
-  Master { summing: Summing.new(ducking) }
+  Master { summing: Summing.new(ducking), limiter: limiting.map(settings => Limiter.new(settings)) }
 }
 
 pub fn Master.ducking(self) -> Ducking { @summing.ducker.settings }
 
+pub fn Master.limiting(self) -> Limiting? { @limiter?.settings }
+
 // How many later frames have to be heard, before a frame is known.
-pub fn Master.look_ahead(self) -> Size { @summing.ducker.settings.early }
+pub fn Master.look_ahead(self) -> Size { @ducking().early + (@limiting()?.fall else 0) }
 
 // Every frame that has gone out, before it was clamped.
-pub spec fn Master.output(self) -> [Sum] { @summing.sums }
+pub spec fn Master.output(self) -> [Sum] {
+  if @limiter is some(limiter) { limiter.output } else { @summing.sums }
+}
 
 // Whether a block is the output from its position on, clamped and counted.
 pub spec fn Master.ends_with(self, block: Block) -> Bool {
@@ -48,11 +60,13 @@ pub spec fn Master.ends_with(self, block: Block) -> Bool {
 pub fn Master.add(edit self, buses: [Bus]) -> Block {
   proved require @heard + buses.size <= max_position + @look_ahead()
   claim never panics
-  claim @ducking() == (old self).ducking()
+  claim @ducking() == (old self).ducking() and @limiting() == (old self).limiting()
   claim identical(@summing.buses, old @summing.buses + buses)
   claim result.position == old @returned and @ends_with(result)
 
-  block = Block.new(@returned, @summing.add(buses))
+  var sums = @summing.add(buses)
+  if edit @limiter is some(limiter) { sums = limiter.add(sums) }
+  block = Block.new(@returned, sums)
   @heard += buses.size
   @returned += block.frames.size
   @clamped += block.clamped

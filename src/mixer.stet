@@ -2,6 +2,7 @@
 import ./bus { Bus, Input, Role }
 import ./ducking { Ducking }
 import ./envelope { PanChange, VolumeChange }
+import ./limiting { Limiting }
 import ./master { Master }
 import ./output { Block }
 import ./refusal { Refusal }
@@ -18,7 +19,7 @@ pub type Mixer {
   last_end: Position = 0,              // The furthest position at which a track has ended.
   open: List<Track> = [],
   ended: List<Track> = [],  // Those that end after `settled`, and so have more to play.
-  pub readonly master: Master = Master.new(Ducking {}),
+  pub readonly master: Master = Master.new(Ducking {}, none),
   pub readonly is_finished: Bool = false,
 }
   // Nothing has been mixed that an open track has yet to cover.
@@ -278,11 +279,30 @@ pub fn Mixer.change_pan(edit self, name: Str, change: PanChange) {
 // The settings are for the whole mix, so they're late once any of it is settled.
 pub fn Mixer.set_ducking(edit self, settings: Ducking) {
   claim succeeds == (@settled == 0)
-  claim if succeeds { identical(@master, Master.new(settings)) } else { identical(self, old self) }
+  claim if succeeds {
+    @master.ducking() == settings and @master.limiting() == (old @master).limiting()
+  } else {
+    identical(self, old self)
+  }
+
   claim identical(@open, old @open) and identical(@ended, old @ended)
 
   @check_not_late(0)
-  @master = Master.new(settings)
+  @master = Master.new(settings, @master.limiting())
+}
+
+pub fn Mixer.set_limiting(edit self, settings: Limiting) {
+  claim succeeds == (@settled == 0)
+  claim if succeeds {
+    @master.limiting() == settings and @master.ducking() == (old @master).ducking()
+  } else {
+    identical(self, old self)
+  }
+
+  claim identical(@open, old @open) and identical(@ended, old @ended)
+
+  @check_not_late(0)
+  @master = Master.new(@master.ducking(), settings)
 }
 
 // ## Mixing
@@ -343,8 +363,16 @@ pub fn Mixer.mix_next(edit self, max_frames: Size) -> Block? {
 
   claim @master.clamped == old @master.clamped + (result?.clamped else 0)
 
+  // With a limit, no sample is over the ceiling.
+  claim if result is some(block) and @master.limiting() is some(limiting) {
+    every frame in block.frames {
+      frame.left.abs() <= limiting.ceiling and frame.right.abs() <= limiting.ceiling
+    }
+  }
+
   // The master hears just what the tracks play at each position, and silence after the last one.
   claim @master.ducking() == (old @master).ducking()
+  claim @master.limiting() == (old @master).limiting()
   claim @master.heard >= old @master.heard
     and identical(@master.summing.buses[..old @master.heard], old @master.summing.buses)
   claim every position in old @master.heard..@master.heard {

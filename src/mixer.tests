@@ -2,6 +2,8 @@
 // from the start. The model calls none of the mixer's code.
 import ./ducking { Fraction, Threshold }
 import ./envelope { Change }
+import ./limit_model { model_limit }
+import ./limiting { Ceiling, LimitReport }
 
 type Few = Int where 0 <= it <= 6
 type Name = a | b | c
@@ -235,9 +237,19 @@ fn Trial.end_all(edit self) {
 }
 
 // The settings of one trial.
-data Setup { block_size: Few, level: Fraction, threshold: Threshold, times: [Few; 3], early: Few }
+data Setup {
+  block_size: Few,
+  level: Fraction,
+  threshold: Threshold,
+  times: [Few; 3],
+  early: Few,
+  ceiling: Ceiling,
+  fall: Few,
+  rise: Few,
+}
 
-// Runs the steps without looking ahead, and then with it. `lead` counts from the settled position.
+// Runs the steps without looking ahead, and then with an early dip, a limit and both. `lead` is
+// added to the look-ahead.
 fn compare_with_model(steps: [(Name, Step)], setup: Setup, lead: FrameCount) {
   settings = Ducking {
     level: setup.level,
@@ -247,22 +259,39 @@ fn compare_with_model(steps: [(Name, Step)], setup: Setup, lead: FrameCount) {
     release: setup.times[2] + 1,
   }
 
-  run_trial(steps, settings, lead, setup.block_size + 1)
-  run_trial(steps, Ducking { ..settings, early: setup.early }, lead, setup.block_size + 1)
+  limiting = Limiting { ceiling: setup.ceiling, fall: setup.fall + 1, rise: setup.rise + 1 }
+  for ducking in [settings, Ducking { ..settings, early: setup.early }] {
+    run_trial(steps, ducking, none, lead, setup.block_size + 1)
+    run_trial(steps, ducking, limiting, lead, setup.block_size + 1)
+  }
 }
 
-fn run_trial(steps: [(Name, Step)], settings: Ducking, spare_lead: FrameCount, block_size: Size) {
-  look_ahead = settings.early
+fn run_trial(
+  steps: [(Name, Step)],
+  settings: Ducking,
+  limiting: Limiting?,
+  spare_lead: FrameCount,
+  block_size: Size,
+) {
+  look_ahead = settings.early + (limiting?.fall else 0)
   lead = look_ahead + spare_lead
   var trial = Trial { mixer: Mixer { lead }, lead, look_ahead, block_size }
   trial.mixer.set_ducking(settings)
+  if limiting is some(limit) { trial.mixer.set_limiting(limit) }
   for i, name in Name.all { trial.take_step(name.name, :open(Role.all[i], 0)) }
   for (name, step) in steps { trial.take_step(name.name, step) }
   trial.end_all()
   trial.mixer.finish()
   trial.take_audio()
 
-  sums = model_sums(trial.tracks, settings)
+  var sums = model_sums(trial.tracks, settings), report: LimitReport? = none
+  if limiting is some(limit) {
+    model = model_limit(sums, limit)
+    sums = model.samples
+    report = LimitReport { limited: model.limited, peak: model.peak }
+  }
+
+  expect trial.mixer.master.limiter?.report == report
   expect trial.output == sums.map(sum => sum.clamp(-32768, 32767))
   expect 2 * trial.mixer.final_length() == sums.size
   expect trial.clamped == sums.count(sum => not -32768 <= sum <= 32767)

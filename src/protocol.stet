@@ -2,6 +2,7 @@
 import ./bus { Role }
 import ./ducking { Ducking, Early, Hold, Slope, Threshold }
 import ./envelope { Change, PanChange, VolumeChange }
+import ./limiting { Ceiling, Fall, LimitReport, Limiting, Rise }
 import ./output { Block }
 import ./refusal { Refusal }
 import ./track { Channels }
@@ -24,6 +25,7 @@ pub type Command =
   | volume(name: Text, change: VolumeChange)
   | pan(name: Text, change: PanChange)
   | duck(Ducking)
+  | limit(Limiting)
   | end(name: Text, position: Position)
   | finish
 
@@ -55,6 +57,11 @@ pub fn parse_command(line: [u8]) -> Command? {
       :duck(try parse_ducking(level, threshold, attack, hold, release, early: "0"))
     ["duck", level, threshold, attack, hold, release, early] =>
       :duck(try parse_ducking(level, threshold, attack, hold, release, early))
+    ["limit", ceiling, fall, rise] => :limit(Limiting {
+      ceiling: try Ceiling.of(try ceiling.parse_digits(10)),
+      fall: try Fall.of(try fall.parse_digits(10)),
+      rise: try Rise.of(try rise.parse_digits(10)),
+    })
     ["end", name, position] => :end(try parse_name(name), try parse_position(position))
     ["finish"] => :finish
     else => none
@@ -147,7 +154,12 @@ pub fn decode_frames(payload: [u8], channels: Channels) -> List<Frame> {
 
 // ## Replies
 
-pub fn done_line(length: Position, clamped: Size) -> Text { "done {length} {clamped}\n" }
+pub fn done_line(length: Position, clamped: Size, report: LimitReport?) -> Text {
+  match report {
+    none => "done {length} {clamped}\n"
+    some(LimitReport { limited, peak }) => "done {length} {clamped} {limited} {peak}\n"
+  }
+}
 
 pub fn refusal_line(refusal: Refusal) -> Text {
   match refusal {

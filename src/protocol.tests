@@ -6,6 +6,8 @@ type UpToMillion = Int where 0 <= it <= 1_000_000
 type OneToMillion = Int where 1 <= it <= 1_000_000
 type Loudness = Int where 0 <= it <= 32768
 type Earliness = Int where 0 <= it <= 96_000
+type CeilingSample = Int where 1 <= it <= 32767
+type FallTime = Int where 1 <= it <= 24_000
 type ByteCount = Int where 0 <= it <= 262_144
 
 fn decimal(millionths: Int) -> Text {
@@ -55,6 +57,14 @@ test "each number of a duck line goes to its own setting" (
     == :duck(Ducking { level, threshold, attack, hold, release, early })
 }
 
+test "each number of a limit line goes to its own setting" (
+  ceiling: CeilingSample,
+  fall: FallTime,
+  rise: OneToMillion,
+) {
+  expect parse_command("limit {ceiling} {fall} {rise}") == :limit(Limiting { ceiling, fall, rise })
+}
+
 test "each number is accepted at both its limits, and refused just past them" {
   last = "1000000000000"
   past = "1000000000001"
@@ -78,6 +88,9 @@ test "each number is accepted at both its limits, and refused just past them" {
     ("duck 0 0 1 # 1", ["0", "1000000"], ["-1", "1000001"]),
     ("duck 0 0 1 0 #", ["1", "1000000"], ["0", "1000001"]),
     ("duck 0 0 1 0 1 #", ["0", "96000"], ["-1", "96001"]),
+    ("limit # 1 1", ["1", "32767"], ["0", "32768"]),
+    ("limit 1 # 1", ["1", "24000"], ["0", "24001"]),
+    ("limit 1 1 #", ["1", "1000000"], ["0", "1000001"]),
   )
   for word in allowed { expect parse_command(form.replace("#", word)) is not none }
   for word in refused { expect parse_command(form.replace("#", word)) is none }

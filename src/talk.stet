@@ -34,7 +34,7 @@ pub fn handle_connection(edit connection: listener.Connection) {
   claim never uses send_block except [send_ready_audio]
 
   // `done` gives just as many frames, and clamped samples, as have been sent.
-  claim before protocol.done_line(length, clamped) {
+  claim before protocol.done_line(length, clamped, _) {
     last Mixer.final_length returned length
       and length == frames_sent()
       and clamped == clamped_sent()
@@ -57,6 +57,7 @@ pub fn handle_connection(edit connection: listener.Connection) {
   claim never uses Mixer.change_volume except [run_command]
   claim never uses Mixer.change_pan except [run_command]
   claim never uses Mixer.set_ducking except [run_command]
+  claim never uses Mixer.set_limiting except [run_command]
   claim never uses Mixer.end_track except [run_command]
   claim never uses Mixer.finish except [run_command]
 
@@ -78,10 +79,7 @@ pub fn handle_connection(edit connection: listener.Connection) {
     }
 
     send_ready_audio(edit connection, edit mixer)
-    if mixer.is_finished {
-      return connection.send(protocol.done_line(mixer.final_length(), mixer.master.clamped))
-    }
-
+    if mixer.is_finished { return connection.send(last_reply(mixer)) }
     connection.send("ok\n")
   }
 }
@@ -107,6 +105,7 @@ fn run_command(edit mixer: Mixer, command: Command, payload: [u8]) {
       :volume(name, change) => Mixer.change_volume(_, name, change) returned _
       :pan(name, change) => Mixer.change_pan(_, name, change) returned _
       :duck(settings) => Mixer.set_ducking(_, settings) returned _
+      :limit(settings) => Mixer.set_limiting(_, settings) returned _
       :end(name, position) => Mixer.end_track(_, name, position) returned _
       :finish => Mixer.finish(_) returned _
     }
@@ -119,6 +118,7 @@ fn run_command(edit mixer: Mixer, command: Command, payload: [u8]) {
       + Mixer.change_volume.calls.size
       + Mixer.change_pan.calls.size
       + Mixer.set_ducking.calls.size
+      + Mixer.set_limiting.calls.size
       + Mixer.end_track.calls.size
       + Mixer.finish.calls.size
     <= 1
@@ -131,9 +131,16 @@ fn run_command(edit mixer: Mixer, command: Command, payload: [u8]) {
     :volume(name, change) => mixer.change_volume(name, change)
     :pan(name, change) => mixer.change_pan(name, change)
     :duck(settings) => mixer.set_ducking(settings)
+    :limit(settings) => mixer.set_limiting(settings)
     :end(name, position) => mixer.end_track(name, position)
     :finish => mixer.finish()
   }
+}
+
+fn last_reply(mixer: Mixer) -> Text {
+  proved require mixer.is_finished
+
+  protocol.done_line(mixer.final_length(), mixer.master.clamped, mixer.master.limiter?.report)
 }
 
 // One line can declare days of silence, so this holds a block at a time and lets other mixes run.
