@@ -64,10 +64,13 @@ spec fn Limiting.falling_line(self, sum: Sum, at: Int) -> Int { @need_of(sum) * 
 
 spec fn Limiting.rising_line(self, sum: Sum, at: Int) -> Int { @need_of(sum) * @rise - at * unity }
 
+data HeldSum { sum: Sum, need: Fraction }
+
 pub type Limiter {
   pub readonly settings: Limiting,
   pub readonly report: LimitReport = LimitReport {},
-  held: Deque<Sum> = Deque(),
+  heard: Size = 0,
+  held: Deque<HeldSum> = Deque(),
   falling_lines: SlidingMinimum,
   lowest_rising_line: Int = Int.max_value(),  // of the frames that have gone out
 
@@ -78,7 +81,11 @@ pub type Limiter {
 }
   // Just the last `fall` sums are held back.
   claim @output.size == max(@sums.size - @settings.fall, 0) and @gains.size == @output.size
-  claim @held.items() == @sums[@output.size..]
+  claim @heard == @sums.size and @held.size == @sums.size - @output.size
+  claim every i, held in @held.items() {
+    held.sum == @sums[@output.size + i] and held.need == @settings.need_of(held.sum)
+  }
+
   claim every sum in @sums { sum.exact_peak() <= max_sum }
 
   // Each frame is the sum at its own position, times its own gain.
@@ -97,7 +104,7 @@ pub type Limiter {
   claim @report.peak == greatest_peak(@sums)
 
   // The lines are those of the sums.
-  claim @falling_lines.width == @settings.fall + 1 and @falling_lines.count == @sums.size
+  claim @falling_lines.width() == @settings.fall + 1 and @falling_lines.values.size == @sums.size
   claim every at, sum in @sums { @falling_lines.values[at] == @settings.falling_line(sum, at) }
   claim @lowest_rising_line == @settings.lowest_rising_line(@sums[..@output.size])
 
@@ -150,32 +157,33 @@ fn Limiter.step(edit self, sum: Sum) -> Sum? {
     @output == old @output
   }
 
-  Limiting { fall, rise, .. } = @settings
-  newest = @falling_lines.count
-  lowest_falling = @falling_lines.add(@settings.need(sum) * fall + newest * unity)
-  @report.peak = max(@report.peak, peak_of(sum))
+  Limiting { ceiling, fall, rise } = @settings
+  newest = @heard
+  peak = max(sum.left.abs(), sum.right.abs())
+  need: Fraction = if peak > ceiling { ceiling * unity / peak } else { unity }
+  lowest_falling_line = @falling_lines.add(need * fall + newest * unity)
+  @report.peak = max(@report.peak, peak)
   @sums = proof_only(@sums + [sum])
-  @held.push_back(sum)
+  @heard += 1
+  @held.push_back(HeldSum { sum, need })
   if newest < fall { return none }
 
   position = newest - fall
   oldest = try @held.pop_front()
-  @lowest_rising_line = min(@lowest_rising_line, @settings.need(oldest) * rise - position * unity)
-  gain = min(
-    (lowest_falling.value - position * unity) / fall,
-    (@lowest_rising_line + position * unity) / rise,
-  )
-  if gain < unity { @report.limited += 1 }
+  @lowest_rising_line = min(@lowest_rising_line, oldest.need * rise - position * unity)
 
-  frame = Sum { left: unscale(oldest.left * gain), right: unscale(oldest.right * gain) }
+  // Bringing both heights to one scale saves a division, and an untouched frame needs none.
+  falling = lowest_falling_line - position * unity
+  rising = @lowest_rising_line + position * unity
+  height = min(falling * rise, rising * fall)
+  var gain = unity, frame = oldest.sum
+  if height < unity * fall * rise {
+    gain = height / (fall * rise)
+    frame = Sum { left: unscale(frame.left * gain), right: unscale(frame.right * gain) }
+    @report.limited += 1
+  }
+
   @gains = proof_only(@gains + [gain])
   @output = proof_only(@output + [frame])
   frame
 }
-
-fn Limiting.need(self, sum: Sum) -> Fraction {
-  peak = peak_of(sum)
-  if peak > @ceiling { @ceiling * unity / peak } else { unity }
-}
-
-fn peak_of(sum: Sum) -> Size { max(sum.left.abs(), sum.right.abs()) }

@@ -1,58 +1,68 @@
-// The least of the last few values in a stream, in a time that doesn't grow with how many that is.
-
-pub data Entry { index: Size, value: Int }
+// The least of the last few values in a stream. The work for each value doesn't depend on how many
+// that is, or on what they are.
+//
+// The stream is cut into chunks as wide as the window, so a window is always the end of the last
+// chunk and the start of this one (van Herk's method).
 
 pub type SlidingMinimum {
-  pub readonly width: Size,
-  pub readonly count: Size = 0,
-
-  // The entries in the window that are less than every later one. No other can become the least.
-  candidates: Deque<Entry> = Deque(),
+  // The first `filled` are this chunk's values. Each of the others is the least value of the last
+  // chunk, from that slot to its end.
+  slots: List<Int>,
+  filled: Size = 0,
+  least_in_chunk: Int = Int.max_value(),
 
   pub readonly values: ProofOnly<List<Int>> = proof_only([]),
 }
-  claim @width > 0 and @count == @values.size
-  claim are_candidates(@candidates.items(), @values, max(@count - @width, 0))
-  claim if @count > 0 { @candidates.last()?.index == @count - 1 }
-
-// Whether each entry is the least value after the entry before it, and the first is the least from
-// `start` on.
-spec fn are_candidates(entries: [Entry], values: [Int], start: Int) -> Bool {
-  every i, entry in entries {
-    from = if i == 0 { start } else { entries[i - 1].index + 1 }
-    0 <= from <= entry.index < values.size
-      and entry.value == values[entry.index]
-      and every at in from..values.size { entry.value <= values[at] }
+  claim @filled < @slots.size and @filled <= @values.size
+  claim is_least(@least_in_chunk, @values, @values.size - @filled, @values.size)
+  claim every i in 0..@filled { @slots[i] == @values[@values.size - @filled + i] }
+  claim every i in @filled..@slots.size {
+    is_least(@slots[i], @values, @values.size - @filled - @slots.size + i, @values.size - @filled)
   }
+
+// Whether a number is the least value between two indexes. If there's none, that's the greatest
+// Int.
+pub spec fn is_least(least: Int, values: [Int], from: Int, to: Int) -> Bool {
+  (every at, value in values {
+    if from <= at < to { least <= value }
+  })
+    and (least == Int.max_value() or any at, value in values { from <= at < to and least == value })
 }
+
+pub spec fn SlidingMinimum.width(self) -> Int { @slots.size }
 
 pub fn SlidingMinimum.new(width: Size) -> SlidingMinimum {
   proved require width > 0
-  claim result.width == width and result.values.is_empty()
+  claim result.width() == width and result.values.is_empty()
 
-  SlidingMinimum { width }
+  SlidingMinimum { slots: List.filled(width, Int.max_value()) }
 }
 
 // Adds a value, and returns the least of the last `width`.
-pub fn SlidingMinimum.add(edit self, value: Int) -> Entry {
-  proved require @count < 1 << 56
+pub fn SlidingMinimum.add(edit self, value: Int) -> Int {
   claim never panics
-  claim @width == old @width and @values == old @values + [value]
-  claim @count - @width <= result.index < @count and result.value == @values[result.index]
-  claim every at in max(@count - @width, 0)..@count { result.value <= @values[at] }
+  claim @width() == (old self).width() and @values == old @values + [value]
+  claim is_least(result, @values, @values.size - @width(), @values.size)
 
-  while @candidates.last() is some(last) and last.value >= value {
-    invariant are_candidates(@candidates.items(), @values, max(@count - @width, 0))
-    invariant every at in max(@count - @width, 0)..@count {
-      if at > (@candidates.last()?.index else -1) { value <= @values[at] }
+  @values = proof_only(@values + [value])
+  @slots[@filled] = value
+  @filled += 1
+  @least_in_chunk = min(@least_in_chunk, value)
+  if @filled == @slots.size {
+    spec start = @values.size - @filled
+    var least = Int.max_value()
+    for i in reverse 0..@filled {
+      invariant is_least(least, @values, start + i, @values.size)
+      invariant every j in 0..i { @slots[j] == @values[start + j] }
+      invariant every j in i..@filled { is_least(@slots[j], @values, start + j, @values.size) }
+
+      least = min(least, @slots[i])
+      @slots[i] = least
     }
 
-    @candidates.pop_back()
+    @filled = 0
+    @least_in_chunk = Int.max_value()
   }
 
-  @candidates.push_back(Entry { index: @count, value })
-  @values = proof_only(@values + [value])
-  @count += 1
-  if @candidates[0].index < @count - @width { @candidates.pop_front() }
-  @candidates[0]
+  min(@slots[@filled], @least_in_chunk)
 }

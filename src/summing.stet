@@ -5,7 +5,7 @@ import ./units { Sum, max_sum }
 
 pub type Summing {
   pub readonly ducker: Ducker,
-  held: Deque<Bus> = Deque(),
+  held: Deque<Bus>,
 
   // All that has come in and gone out, by position.
   pub readonly buses: ProofOnly<List<Bus>> = proof_only([]),
@@ -32,7 +32,10 @@ pub type Summing {
 pub fn Summing.new(ducking: Ducking) -> Summing {
   claim result.ducker.settings == ducking and result.buses.is_empty()
 
-  Summing { ducker: Ducker.new(ducking) }
+  // Left to grow by doubling, the longest queue would take megabytes more.
+  var held = Deque<Bus>()
+  held.reserve(ducking.early + 1)
+  Summing { ducker: Ducker.new(ducking), held }
 }
 
 // Takes the next buses, and returns the sums that they've made known.
@@ -59,10 +62,16 @@ fn Summing.step(edit self, bus: Bus) -> Sum? {
 
   level = @ducker.step(bus.voice_peak)
   @buses = proof_only(@buses + [bus])
-  @held.push_back(bus)
-  if @held.size <= @ducker.settings.early { return none }
+  var oldest = bus
 
-  sum = (try @held.pop_front()).total(level)
+  // A mix that doesn't dip early is spared the queue.
+  if @ducker.settings.early > 0 {
+    @held.push_back(bus)
+    if @held.size <= @ducker.settings.early { return none }
+    oldest = try @held.pop_front()
+  }
+
+  sum = oldest.total(level)
   @sums = proof_only(@sums + [sum])
   sum
 }
