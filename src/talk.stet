@@ -16,7 +16,7 @@ pub const options: listener.Options = listener.Options {
   read_timeout: 60s,
   shutdown_timeout: 4s,
   files_per_connection: 0,
-  memory_per_connection: 64 << 20,  // A mix with every track full was measured at 55 MiB.
+  memory_per_connection: 64 << 20,  // The largest mix, looking ahead, was measured at 61 MiB.
 }
 
 // What the blocks that this connection has sent add up to.

@@ -19,7 +19,7 @@ fn check(is_true: Bool, problem: Str) {
 // The left side differs by caller and position, and the right side is overloud once it's summed.
 fn left_sample(seed: Int, position: Int) -> Int { (seed + position) % 1000 }
 
-data Caller { connection: Connection, seed: Int, received: Int = 0 }
+data Caller { connection: Connection, seed: Int, looks_ahead: Bool = false, received: Int = 0 }
 
 // Sends a command, checks the audio that comes back, and returns the line that follows it.
 fn Caller.call(edit self, command: [u8]) -> Text {
@@ -31,7 +31,11 @@ fn Caller.call(edit self, command: [u8]) -> Text {
     bytes = @connection.read_exact(size.to_int() else panic("a block has no size"))
     for at in 0..bytes.size by 4 {
       left = track_count * left_sample(@seed, @received)
-      check(bytes.load_le16(at) == left and bytes.load_le16(at + 2) == 32767, "a frame is wrong")
+      frame = if @looks_ahead { (left / 2, 32000) } else { (left, 32767) }
+      check(
+        bytes.load_le16(at) == frame.0 and bytes.load_le16(at + 2) == frame.1,
+        "a frame is wrong",
+      )
       @received += 1
     }
   }
@@ -56,8 +60,15 @@ fn Caller.supply(edit self, tracks_from: Int, tracks_to: Int, block: Int, expect
 }
 
 // Every track but t0 is kept as far ahead as it may be, and every track is full of instructions.
-fn run_largest_mix(socket: net.Conn, seed: Int) {
-  var caller = Caller { connection: listener.wrap_outgoing(socket.id(), 60s), seed }
+// Looking ahead, it holds back all that it can, and its limit halves every frame.
+fn run_largest_mix(socket: net.Conn, seed: Int, looks_ahead: Bool) {
+  var caller = Caller { connection: listener.wrap_outgoing(socket.id(), 60s), seed, looks_ahead }
+  held_frames = if looks_ahead { 120_000 } else { 0 }
+  if looks_ahead {
+    caller.insist("duck 0.25 300 960 14400 24000 96000\n", "ok")
+    caller.insist("limit 32000 24000 1000000\n", "ok")
+  }
+
   for track in 0..track_count {
     caller.insist("open t{track} background stereo 0\n", "ok")
     for i in reverse 0..4096 {
@@ -69,19 +80,24 @@ fn run_largest_mix(socket: net.Conn, seed: Int) {
   }
 
   for block in 0..lead_blocks { caller.supply(1, track_count, block, "ok") }
+  var ahead = lead_blocks
   for block in 0..block_count {
-    ahead = block + lead_blocks
-    if ahead < block_count {
-      caller.supply(1, 2, ahead, "wait {(block + 1) * block_frames}")
-    }
+    fits_at = (ahead + 1 - lead_blocks) * block_frames
+    if ahead < block_count { caller.supply(1, 2, ahead, "wait {fits_at}") }
 
     caller.supply(0, 1, block, "ok")
-    if ahead < block_count { caller.supply(1, track_count, ahead, "ok") }
+    due = max((block + 1) * block_frames - held_frames, 0)
+    check(caller.received == due, "the wrong amount of audio was held back")
+    if ahead < block_count and due >= fits_at {
+      caller.supply(1, track_count, ahead, "ok")
+      ahead += 1
+    }
   }
 
   length = block_count * block_frames
   for track in 0..track_count { caller.insist("end t{track} {length}\n", "ok") }
-  caller.insist("finish\n", "done {length} {length}")
+  counts = if looks_ahead { "0 {length} 64000" } else { "{length}" }
+  caller.insist("finish\n", "done {length} {counts}")
   check(caller.received == length, "the output has the wrong length")
 }
 
@@ -133,17 +149,20 @@ fn try_largest_mixes_beside_a_stalled_caller(port: net.Port) {
   stalled = net.connect("127.0.0.1", port)
   stalled.add("open a effect mono 1000000000000\n".bytes)
 
-  _ = tasks.map_index(4, seed => run_largest_mix(net.connect("127.0.0.1", port), seed))
+  _ = tasks.map_index(
+    4,
+    seed => run_largest_mix(net.connect("127.0.0.1", port), seed, looks_ahead: false),
+  )
   check(stalled.next() is some(bytes) and bytes.starts_with("audio 0 "), "the silence didn't start")
   stop_server(server)
 }
 
 // Every mix that a full server has let in can be as large as it likes, and still finish.
-fn try_largest_mixes_on_a_full_server(port: net.Port) {
+fn try_largest_mixes_on_a_full_server(port: net.Port, looks_ahead: Bool) {
   server = start_small_server(port, mebibytes: 256, cores: 8)
   admitted = fill_server(port)
   check(not admitted.is_empty(), "every caller was turned away")
-  _ = tasks.map_index(admitted.size, seed => run_largest_mix(admitted[seed], seed))
+  _ = tasks.map_index(admitted.size, seed => run_largest_mix(admitted[seed], seed, looks_ahead))
   stop_server(server)
 }
 
@@ -176,6 +195,6 @@ fn main() {
   port = settings.port("PORT") else panic("PORT isn't set")
   try_starts_that_fail(port)
   try_each_size_of_server(port)
-  try_largest_mixes_on_a_full_server(port)
+  for looks_ahead in [false, true] { try_largest_mixes_on_a_full_server(port, looks_ahead) }
   try_largest_mixes_beside_a_stalled_caller(port)
 }
