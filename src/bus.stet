@@ -62,9 +62,8 @@ pub type Bus {
   claim @foreground.right == foreground_of(@inputs, :right)
   claim @background.left == background_of(@inputs, :left)
   claim @background.right == background_of(@inputs, :right)
-  claim every sum in [@foreground, @background] {
-    sum.left.abs() <= @inputs.size * max_scaled and sum.right.abs() <= @inputs.size * max_scaled
-  }
+  claim @foreground.left.abs() + @background.left.abs() <= @inputs.size * max_scaled
+  claim @foreground.right.abs() + @background.right.abs() <= @inputs.size * max_scaled
   claim every threshold: Threshold {
     (@voice_peak > threshold * unity) == has_loud_voice(@inputs, threshold)
   }

@@ -1,7 +1,9 @@
 // Turns the whole mix down around its peaks, so that none is over a ceiling.
 import ./ducking { Fraction }
-import ./sliding_minimum { SlidingMinimum }
+import ./sliding_minimum { SlidingMinimum, is_least }
 import ./units { Sum, max_position, max_sum, rounded, unity, unscale }
+
+part lemmas/limiting
 
 pub type Ceiling = Int where 1 <= it <= 32767
 pub type Fall = Int where 1 <= it <= 24_000
@@ -163,6 +165,7 @@ fn Limiter.step(edit self, sum: Sum) -> Sum? {
   need: Fraction = if peak > ceiling { ceiling * unity / peak } else { unity }
   lowest_falling_line = @falling_lines.add(need * fall + newest * unity)
   @report.peak = max(@report.peak, peak)
+  proof earlier_gains_stand(@settings, @sums, sum)
   @sums = proof_only(@sums + [sum])
   @heard += 1
   @held.push_back(HeldSum { sum, need })
@@ -175,6 +178,14 @@ fn Limiter.step(edit self, sum: Sum) -> Sum? {
   // Bringing both heights to one scale saves a division, and an untouched frame needs none.
   falling = lowest_falling_line - position * unity
   rising = @lowest_rising_line + position * unity
+  proof lowest_fall_gives_gain(
+    @settings, @sums, position, @falling_lines.values, lowest_falling_line,
+  )
+  proof lowest_rise_gives_gain(@settings, @sums, position)
+  prove @lowest_rising_line == @settings.lowest_rising_line(@sums[..position + 1])
+  prove min(falling / fall, rising / rise) == @settings.gain_at(@sums, position)
+  proof one_division_is_enough(falling, fall, rising, rise)
+  prove oldest.sum == @sums[position] and oldest.sum.exact_peak() <= max_sum
   height = min(falling * rise, rising * fall)
   var gain = unity, frame = oldest.sum
   if height < unity * fall * rise {
@@ -183,6 +194,8 @@ fn Limiter.step(edit self, sum: Sum) -> Sum? {
     @report.limited += 1
   }
 
+  prove gain == @settings.gain_at(@sums, position)
+  proof need_is_enough(@settings, oldest.sum, gain)
   @gains = proof_only(@gains + [gain])
   @output = proof_only(@output + [frame])
   frame

@@ -35,10 +35,10 @@ pub fn handle_connection(edit connection: listener.Connection) {
 
   // `done` gives just as many frames, and clamped samples, as have been sent.
   claim before protocol.done_line(length, clamped, _) {
-    last Mixer.final_length returned length
-      and length == frames_sent()
-      and clamped == clamped_sent()
+    length == frames_sent() and clamped == clamped_sent()
   }
+
+  claim never uses protocol.done_line except [last_reply]
 
   // Each command that's read is run once, with the bytes that came after it.
   claim before run_command(_, command, payload) {
@@ -90,6 +90,9 @@ fn run_command(edit mixer: Mixer, command: Command, payload: [u8]) {
   claim never panics
   claim if fails { identical(mixer, old mixer) }
   claim mixer.is_finished == (succeeds and command is :finish)
+  claim mixer.lead == max_lead
+  claim mixer.master.returned == old mixer.master.returned
+    and mixer.master.clamped == old mixer.master.clamped
 
   // Each command is handed to the mixer just as it was read, and only succeeds if that accepts it.
   claim if succeeds {
@@ -139,17 +142,22 @@ fn run_command(edit mixer: Mixer, command: Command, payload: [u8]) {
 
 fn last_reply(mixer: Mixer) -> Text {
   proved require mixer.is_finished
+  claim result
+    == protocol.done_line(mixer.final_length(), mixer.master.clamped, mixer.master.limiter?.report)
 
   protocol.done_line(mixer.final_length(), mixer.master.clamped, mixer.master.limiter?.report)
 }
 
 // One line can declare days of silence, so this holds a block at a time and lets other mixes run.
 fn send_ready_audio(edit connection: listener.Connection, edit mixer: Mixer) {
-  claim before send_block(_, block) { block.position == old mixer.master.returned + frames_sent() }
+  claim before send_block(_, block) {
+    block.position == old mixer.master.returned + frames_sent() and 1 <= block.frames.size <= 8192
+  }
 
   // Each block is sent just as it was mixed.
   claim before send_block(_, block) { last Mixer.mix_next returned some(block) }
 
+  claim mixer.lead == old mixer.lead and mixer.is_finished == old mixer.is_finished
   claim if succeeds {
     mixer.is_caught_up()
       and mixer.master.returned == old mixer.master.returned + frames_sent()
@@ -157,6 +165,7 @@ fn send_ready_audio(edit connection: listener.Connection, edit mixer: Mixer) {
   }
 
   while mixer.mix_next(max_output_frames) is some(block) {
+    invariant mixer.lead == old mixer.lead and mixer.is_finished == old mixer.is_finished
     invariant mixer.master.returned == old mixer.master.returned + frames_sent()
     invariant mixer.master.clamped == old mixer.master.clamped + clamped_sent()
 
