@@ -406,6 +406,8 @@ pub fn Mixer.mix_next(edit self, max_frames: Size) -> Block? {
   play_all(edit @ended, start, edit buses)
   proof same_tracks_play_alike(@open, old @open, end)
   proof same_tracks_play_alike(@ended, old @ended, end)
+
+  // A track that has been played to its end has only silence left, so it can go.
   proof finished_tracks_are_silent(@ended, end)
   @ended.retain(track => track.covered > end)
 

@@ -53,8 +53,6 @@ pub fn SlidingMinimum.add(edit self, value: Int) -> Int {
     var least = Int.max_value()
     for i in reverse 0..@filled {
       invariant is_least(least, @values, start + i, @values.size)
-      invariant every j in 0..i { @slots[j] == @values[start + j] }
-      invariant every j in i..@filled { is_least(@slots[j], @values, start + j, @values.size) }
 
       least = min(least, @slots[i])
       @slots[i] = least

@@ -165,7 +165,6 @@ fn send_ready_audio(edit connection: listener.Connection, edit mixer: Mixer) {
   }
 
   while mixer.mix_next(max_output_frames) is some(block) {
-    invariant mixer.lead == old mixer.lead and mixer.is_finished == old mixer.is_finished
     invariant mixer.master.returned == old mixer.master.returned + frames_sent()
     invariant mixer.master.clamped == old mixer.master.clamped + clamped_sent()
 

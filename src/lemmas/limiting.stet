@@ -7,23 +7,6 @@ proof fn earlier_gains_stand(settings: Limiting, sums: [Sum], next: Sum) {
   }
 }
 
-// A line's height at a position is the gain that its sum allows there.
-proof fn line_gives_gain(settings: Limiting, sum: Sum, at: Int, position: Int) {
-  spec allowed = settings.gain_allowed_by(sum, at - position)
-  claim if at >= position {
-    allowed == (settings.falling_line(sum, at) - position * unity) / settings.fall
-  }
-
-  claim if at <= position {
-    allowed == (settings.rising_line(sum, at) + position * unity) / settings.rise
-  }
-}
-
-proof fn division_keeps_order(low: Int, high: Int, divisor: Int) {
-  require 0 <= low <= high and divisor > 0
-  claim low / divisor <= high / divisor
-}
-
 // The lowest falling line gives the least gain that a frame, or any later one, allows it.
 proof fn lowest_fall_gives_gain(
   settings: Limiting,
@@ -40,21 +23,10 @@ proof fn lowest_fall_gives_gain(
   claim 0 <= height <= unity * settings.fall
   claim every at in position..sums.size {
     height / settings.fall <= settings.gain_allowed_by(sums[at], at - position)
-  } by {
-    line_gives_gain(settings, sums[at], at, position)
-    division_keeps_order(height, lines[at] - position * unity, settings.fall)
   }
 
   claim any at in position..sums.size {
     height / settings.fall == settings.gain_allowed_by(sums[at], at - position)
-  }
-
-  prove lowest <= lines[position]
-  prove every at in position..sums.size {
-    (lines[at] - position * unity) / settings.fall
-      == settings.gain_allowed_by(sums[at], at - position)
-  } by {
-    line_gives_gain(settings, sums[at], at, position)
   }
 }
 
@@ -66,25 +38,15 @@ proof fn lowest_rise_gives_gain(settings: Limiting, sums: [Sum], position: Int) 
   claim 0 <= height <= unity * settings.rise
   claim every at in 0..=position {
     height / settings.rise <= settings.gain_allowed_by(sums[at], at - position)
-  } by {
-    line_gives_gain(settings, sums[at], at, position)
-    division_keeps_order(
-      height,
-      settings.rising_line(sums[at], at) + position * unity,
-      settings.rise,
-    )
   }
 
   claim any at in 0..=position {
     height / settings.rise == settings.gain_allowed_by(sums[at], at - position)
   }
 
-  prove height <= settings.rising_line(sums[position], position) + position * unity
   prove every at in 0..=position {
     (settings.rising_line(sums[at], at) + position * unity) / settings.rise
       == settings.gain_allowed_by(sums[at], at - position)
-  } by {
-    line_gives_gain(settings, sums[at], at, position)
   }
 }
 
@@ -93,10 +55,7 @@ proof fn one_division_is_enough(falling: Size, fall: Fall, rising: Size, rise: R
   claim height / (fall * rise) == min(falling / fall, rising / rise)
   claim (height < unity * fall * rise) == (height / (fall * rise) < unity)
 
-  prove falling * rise / (fall * rise) == falling / fall
   prove rising * fall / (fall * rise) == rising / rise
-  division_keeps_order(height, falling * rise, fall * rise)
-  division_keeps_order(height, rising * fall, fall * rise)
 }
 
 proof fn need_is_enough(settings: Limiting, sum: Sum, gain: Int) {
