@@ -1,7 +1,9 @@
 # Notes
 
 ## Open questions
-None. The owner has confirmed the earlier readings, which are now in README.md or below.
+- **Should a server with too little memory for one largest mix refuse to start?** It always takes
+  one mix, despite rule 8. With `STET_MEMORY=72M` or less, the largest is lost partway, whether or
+  not it looks ahead. With 128M it finishes.
 
 ## Rules that must always hold
 1. The output is exactly as long as the end position of the last track, with no gap and no repeat.

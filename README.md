@@ -62,14 +62,22 @@ the sample rate, but all the tracks have to share one. Levels are decimals of up
 | `volume NAME POSITION LEVEL` | Sets the volume from that frame on. It goes from 0 to 4, and starts at 1 |
 | `fade NAME POSITION LENGTH LEVEL` | Moves the volume in a straight line, from what it is at POSITION to LEVEL at POSITION + LENGTH |
 | `pan NAME POSITION SIDE` | Sets the pan from that frame on, from -1 (left) to 1 (right). It turns the far side down, so at 0 both sides are at full volume |
-| `duck LEVEL THRESHOLD ATTACK HOLD RELEASE` | Sets how the background dips, before any audio has been returned. It starts as `duck 0.25 300 960 14400 24000`, which suits 48 kHz |
+| `duck LEVEL THRESHOLD ATTACK HOLD RELEASE [EARLY]` | Sets how the background dips. It starts as `duck 0.25 300 960 14400 24000`, which suits 48 kHz |
+| `limit CEILING FALL RISE` | Turns the whole mix down smoothly around its peaks. Without it, they're clamped |
 | `end NAME POSITION` | Ends a track, and frees its name |
-| `finish` | Once every track has ended, replies `done LENGTH CLAMPED` and closes the connection |
+| `finish` | Once every track has ended, returns any audio that was held back, replies `done LENGTH CLAMPED` and closes the connection. With a `limit`, that's `done LENGTH CLAMPED LIMITED PEAK` |
 
 **Audio** comes as `audio POSITION BYTES CLAMPED`, followed by that many bytes of stereo frames.
-CLAMPED counts the samples that were overloud. A stretch is sent as soon as every open track has
-covered it, so open each track, and send each instruction, before the others cover its position.
-That includes the silence before a START, so open the earliest track first.
+CLAMPED counts the samples that were overloud. A stretch is *settled* as soon as every open track has
+covered it, and is sent then unless the mix looks ahead. So open each track, and send each
+instruction, before the others cover its position. That includes the silence before a START, so open
+the earliest track first. Or have an empty track hold the mix at 0 while you open the others in any
+order. It's one of the 32 until it ends:
+
+    open hold effect mono 0
+    open host voice mono 48000
+    open music background mono 0
+    end hold 0
 
 **Order.** A track's `samples`, `silence` and `end` each have to be at the position that it has got
 to. Instructions can come in any order. A volume or a fade takes over from one that's under way.
@@ -79,19 +87,40 @@ to. Instructions can come in any order. A volume or a fade takes over from one t
 reached that position.
 
 **Ducking.** A voice is active while a sample, times its volume, is louder than THRESHOLD (0 to
-32768), and for HOLD frames after. While any is, background tracks dip toward LEVEL (0 to 1) times
-their volume. A full dip takes ATTACK frames, and coming back takes RELEASE. Those two are at least
-1, and all three times are at most 1,000,000. Effects neither dip nor cause a dip.
+32768), for EARLY frames before, and for HOLD frames after. While any is, background tracks dip
+toward LEVEL (0 to 1) times their volume. A full dip takes ATTACK frames, and coming back takes
+RELEASE. Those two are at least 1, and they and HOLD are at most 1,000,000. EARLY is 0 to 96,000,
+and 0 if it's left out. The dip may begin before position 0, so a program that opens with speech can
+start with its music down. Effects neither dip nor cause a dip.
+
+**Limiting.** CEILING is 1 to 32,767, FALL is 1 to 24,000, and RISE is 1 to 1,000,000. A frame's
+*peak* is the larger magnitude of its two sums, after dipping and rounding. Its *need* is CEILING /
+peak if the peak is over CEILING, and otherwise 1. Its *gain* is the least of its own need, each
+later frame's need plus distance / FALL, and each earlier frame's need plus distance / RISE, with
+each quotient cut to whole millionths. Both sums are multiplied by the gain and rounded, halves away
+from zero. LIMITED counts the frames, silent or not, whose gain was below 1. PEAK is the greatest
+peak, or 0 in an empty mix.
+
+**Looking ahead.** Until `finish`, audio is returned up to exactly EARLY + FALL frames before the
+settled position, even while no track is open. FALL counts as 0 without a `limit`. `duck` and `limit`
+are late once the settled position is above 0. Until then they may come in either order, and each
+wholly replaces the last of its kind. For speech at 48 kHz, try:
+
+    duck 0.25 300 4800 14400 24000 4800
+    limit 29204 480 24000
+
+The music then goes down over the 100 ms before the first word, peaks stay within -1 dB, and 110 ms
+of audio is held back. Keep EARLY at least ATTACK, so that the dip is complete when speech starts.
 
 | A refusal, after which the mix carries on | Why |
 |-|-|
 | `error out-of-order POSITION` | The track has got to POSITION |
-| `error late POSITION` | Everything before POSITION has been mixed |
+| `error late POSITION` | Everything before POSITION is settled |
 | `error no-such-track`, `error name-taken` | No open track has that name, or one already has |
 | `error partial-frame` | BYTES isn't a whole number of frames |
 | `error too-long` | The track would pass position 10^12 |
-| `error too-many-tracks` | 32 tracks are open, or have ended and aren't fully mixed |
-| `error too-many-changes` | The track has 4,096 volumes and fades, or 4,096 pans, that haven't begun |
+| `error too-many-tracks` | 32 tracks are open, or have ended and aren't fully settled |
+| `error too-many-changes` | The track has 4,096 volumes and fades, or 4,096 pans, at or after the settled position |
 | `error still-open NAME` | `finish` came before that track's `end` |
 
 The server closes the connection, and the mix is lost, after `error bad-command` (which includes a
@@ -106,8 +135,8 @@ connection. They assume that memory doesn't run out, and trust Stet's own librar
 
 **Length and order**
 - The mix never passes the position that an open track has covered. Before the next command is
-  read, it has been sent up to the first such position, or with no track open, to the furthest end
-  of any track.
+  read, it's settled up to the first such position, or with no track open, to the furthest end of
+  any track. The audio has been sent up to exactly EARLY + FALL frames before that.
 - The audio is sent from position 0 with no gap and no repeat, in blocks of at most 8,192 frames.
   Each block is sent just as it was mixed.
 - `done` only comes once every track has ended. Its length is the furthest end, and is exactly the
@@ -117,7 +146,7 @@ connection. They assume that memory doesn't run out, and trust Stet's own librar
 - Each command that's read is run once, with the bytes that followed it, and only succeeds if the
   mixer accepted it. No other code gives the mixer a command.
 - The mixer accepts a command exactly when it's in order, on time and within the limits. A refused
-  one leaves the mix as it was. An ended track counts toward the limit only until it's mixed.
+  one leaves the mix as it was. An ended track counts toward the limit only until it's settled.
 - `samples`, `silence`, `end` and each instruction change only the track that they name. Every other
   open track stays as it was, and an ended track still plays what it supplied.
 - A block that's in order is told to wait exactly when it's too far ahead, and never if it's the one
@@ -130,10 +159,14 @@ connection. They assume that memory doesn't run out, and trust Stet's own librar
   next one. A fade starts from the level that it finds, stays within a millionth of a straight line,
   never overshoots, and is at its target at its end.
 - Each output sample is the sum of the tracks at their volumes, pans and dip, rounded to the nearest
-  sample. Each level, and each volume times its pan, is first cut to whole millionths. A sum that
-  fits 16 bits is kept, and any other becomes the nearest limit and is counted.
+  sample. Each level, and each volume times its pan, is first cut to whole millionths. Without a
+  `limit`, a sum that fits 16 bits is kept, and any other is clamped and counted.
+- With a `limit`, each sum is then multiplied by just the gain that's given above. No sample's
+  magnitude is over CEILING, and none is clamped. A frame that's at least FALL before or RISE after
+  every peak over CEILING is untouched. LIMITED and PEAK are as they're given above.
 - Only background tracks dip, and never below LEVEL. They're all the way down once a voice has been
-  active for ATTACK frames, and at full volume when none has been loud for HOLD + RELEASE frames.
+  active for ATTACK frames, and so on every loud frame if EARLY is at least ATTACK. They're at full
+  volume when none has been loud for HOLD + RELEASE frames, or will be within EARLY.
 - No sum can overflow. Parsing a command, carrying it out and mixing never panic.
 
 ## What's only tested
@@ -147,16 +180,21 @@ connection. They assume that memory doesn't run out, and trust Stet's own librar
   tested on a simulated network. test/run.stet runs four of the largest mixes at once through the
   built server.
 - **Memory.** test/run.stet also counts the mixes that servers of several sizes let in, and fills a
-  small one with the largest mixes, which all have to finish.
+  small one with the largest mixes, with and without the longest look-ahead. They all have to finish.
 
 The mixer is also compared with a slow model, written apart from the code and its claims, on
-generated interleavings of tracks and instructions. Some of those runs shorten the lead to six
-frames, so that blocks are told to wait and are sent again.
+generated interleavings of tracks and instructions, with and without an early dip and a limit. Some
+of those runs shorten the lead to six frames more than the look-ahead, so that blocks are told to
+wait and are sent again.
 
-An hour of speech over music at 48 kHz took 12 seconds on one core. The largest mix takes 55 MiB.
+Speed was measured by hand. An hour of a voice over music at 48 kHz, in 960-frame blocks, took 16
+seconds on one core, and 24 with EARLY and FALL at their largest. A single track took up to 1.9 times
+as long with them as without. The largest mix takes 56 MiB, or 61 with that look-ahead.
 
 ## The code
 In src/, talk.stet serves a connection, and protocol.stet reads and writes its bytes. mixer.stet
 lines up the tracks (track.stet), each of which has a volume and a pan (envelope.stet). They're
-summed in bus.stet, dipped by ducking.stet and clamped in output.stet. The claims are beside the
-code, and lemmas/ has steps that only their proofs need.
+added up in bus.stet, and master.stet takes it from there. summing.stet holds each frame until
+ducking.stet knows its dip, limiting.stet holds it until it knows its gain (sliding_minimum.stet),
+and output.stet clamps it. The claims are beside the code, and lemmas/ has steps that only their
+proofs need.

@@ -107,6 +107,14 @@ test "a track can join at any position that hasn't been mixed" with scenarios {
   })
 }
 
+test "an empty track holds the mix while the others are opened" with scenarios {
+  with_server(() => {
+    set_up(["open hold effect mono 0", "open host voice mono 2", "open music background mono 1"])
+    set_up(["duck 0.25 300 960 14400 24000"])
+    expect send("end hold 0\n") == "audio 0 4 0 (0,0)\nok\n"
+  })
+}
+
 test "a gap, an overlap and a misplaced end are refused" with scenarios {
   with_server(() => {
     expect send("open a effect mono 0\nopen b effect mono 5\n") == "ok\nok\n"
