@@ -1,9 +1,10 @@
 # Notes
 
 ## Open questions
-- **Should a server with too little memory for one largest mix refuse to start?** It always takes
-  one mix, despite rule 8. With `STET_MEMORY=72M` or less, the largest is lost partway, whether or
-  not it looks ahead. With 128M it finishes.
+- **Is `error late` the right answer to a `cut` before the settled position?** The ticket doesn't
+  say. What's settled has been mixed, even if it's still held back, so rules 1 and 11 refuse such a
+  cut. A caller therefore has to cut the music *before* it ends the last voice. A track that hasn't
+  begun can still be withdrawn at any position, unless that would break rule 1.
 
 ## Rules that must always hold
 1. The output is exactly as long as the end position of the last track, with no gap and no repeat.
@@ -17,17 +18,23 @@
    When EARLY is at least ATTACK, they're all the way down on every loud frame of a voice.
 6. A track that runs too far ahead is told to wait, but the track that the mix needs never is.
 7. A refused command changes nothing.
-8. The server lets in no more mixes than it has memory for, however large they become.
+8. The server lets in no more mixes than it has memory for, however large they become. The one
+   exception is a server with less than 128 MiB, which still takes one, and may lose a very large one.
 9. With a `limit`, no sample's magnitude is ever over CEILING, and a frame that's at least FALL
    before or RISE after every peak over CEILING is untouched.
 10. Looking ahead never moves, drops or adds a frame, and never makes the track that the mix needs
     wait. The sound is the same however the tracks are cut and interleaved.
+11. What a `cut` drops leaves no trace in the mix, and what it keeps is played in full. One that
+    comes too late for that, or for rule 1, is refused.
+12. A `cut` drops nothing from any other track.
 
 ## Other rules that a caller would notice
 - Instructions for the same position apply in the order that they were sent, so `volume` 0 and then
   `fade` is a fade in.
 - A track takes no more instructions once it has ended, even for a stretch that isn't settled yet.
 - A track that supplies nothing still has an end position, and counts toward the output's length.
+  So does one that's cut before its START, which is one of the 32 until that end is settled.
+- Whether a `cut` is late goes by positions alone, so settled silence can't be cut either.
 - Tracks are summed in millionths of a sample. The total is rounded once, with halves away from
   zero, and then clamped, so a loud track can be canceled by another. There's no dither.
 - Cutting levels to millionths moves a loud track by hundredths of a sample, so a sum of many can be
