@@ -55,16 +55,16 @@ pub type Mixer {
       and @master.clamped == old @master.clamped
   }
 
-  claim every method except [end_track] { @last_end == old @last_end }
+  claim every method except [end_track, cut_track] { @last_end == old @last_end }
 
   // Only `finish` lets out the audio that's held back.
   claim every method except [finish] { @is_finished == old @is_finished }
 
   // Only ending a track stops the mix from waiting for it.
-  claim every method except [end_track] { @open.size >= old @open.size }
+  claim every method except [end_track, cut_track] { @open.size >= old @open.size }
 
   // Only samples and silence move a track on.
-  claim every method except [add_frames, add_silence, end_track] {
+  claim every method except [add_frames, add_silence, end_track, cut_track] {
     every i, track in old @open {
       i < @open.size and @open[i].name == track.name and @open[i].covered == track.covered
     }
@@ -212,6 +212,22 @@ pub fn Mixer.end_track(edit self, name: Str, position: Position) {
   index = @index_of(name)
   @open[index].check_in_order(position)
   track = @open.remove(index)
+  if position > @settled { @ended.push(track) }
+  @last_end = max(@last_end, position)
+}
+
+// Ends a track at a position that it may have passed, and drops what it supplied from there on.
+pub fn Mixer.cut_track(edit self, name: Str, position: Position) {
+  index = @index_of(name)
+  if position > @open[index].covered { fail Refusal.out_of_order(@open[index].covered) }
+
+  // What's settled can't be taken back, so the mix can lose neither its sound nor its length.
+  has_begun = @open[index].start < @settled
+  is_needed_for_length = @open.size == 1 and @last_end < @settled
+  if has_begun or is_needed_for_length { @check_not_late(position) }
+
+  var track = @open.remove(index)
+  track.cut(position)
   if position > @settled { @ended.push(track) }
   @last_end = max(@last_end, position)
 }

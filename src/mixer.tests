@@ -20,12 +20,14 @@ type Step =
   | fade(ahead: Few, length: Few, target: Volume)
   | pan(ahead: Few, target: Pan)
   | end(aim: Aim)
+  | cut(aim: Aim, back: Few)
 
 // ## The model
 
 data ModelTrack {
   name: Text,
   role: Role,
+  start: Position,
   is_open: Bool = true,
   frames: List<Frame>,  // from position 0
   fades: List<Change> = [],
@@ -96,6 +98,22 @@ fn model_ready(tracks: [ModelTrack]) -> Int {
     else (tracks.map(track => track.frames.size).max() else 0)
 }
 
+// Returns the tracks as if the one that's cut had never gone past `at`. The cut is late if it drops
+// something that was supplied for a settled position, or leaves no track that reaches that far.
+fn model_cut(take tracks: List<ModelTrack>, index: Int, at: Position) -> List<ModelTrack> {
+  ready = model_ready(tracks)
+  covered = tracks[index].frames.size
+  if at > covered { fail Refusal.out_of_order(covered) }
+  for supplied in tracks[index].start..covered {
+    if at <= supplied < ready { fail Refusal.late(ready) }
+  }
+
+  tracks[index].frames.truncate(at)
+  tracks[index].is_open = false
+  if tracks.all(track => track.frames.size < ready) { fail Refusal.late(ready) }
+  tracks
+}
+
 // ## Running both
 
 // A block that was told to wait until the audio reaches a position.
@@ -129,6 +147,7 @@ fn Trial.tell_mixer(edit self, name: Str, step: Step, at: Position) {
     :fade(_, length, target) => @mixer.change_volume(name, Change { position: at, length, target })
     :pan(_, target) => @mixer.change_pan(name, Change { position: at, length: 0, target })
     :end(_) => @mixer.end_track(name, at)
+    :cut(..) => @mixer.cut_track(name, at)
   }
 }
 
@@ -145,11 +164,17 @@ fn Trial.tell_model(edit self, name: Str, step: Step, at: Position) {
     if found is not none { fail Refusal.name_taken }
     if at < ready { fail Refusal.late(ready) }
     if in_use == 32 { fail Refusal.too_many_tracks }
-    @tracks.push(ModelTrack { name, role, frames: List.filled(at, Frame {}) })
+    @tracks.push(ModelTrack { name, role, start: at, frames: List.filled(at, Frame {}) })
     return
   }
 
-  edit track = @tracks[found else fail Refusal.no_such_track]
+  index = found else fail Refusal.no_such_track
+  if step is :cut(..) {
+    @tracks = model_cut(@tracks, index, at)
+    return
+  }
+
+  edit track = @tracks[index]
   if step is :fade(..) | :pan(..) {
     if at < ready { fail Refusal.late(ready) }
   } else if at != track.frames.size {
@@ -157,7 +182,7 @@ fn Trial.tell_model(edit self, name: Str, step: Step, at: Position) {
   }
 
   match step {
-    :open(..) => panic("that was handled above")
+    :open(..) | :cut(..) => panic("that was handled above")
     :frames(_, _, count) if at + count - returned > @lead => fail Refusal.wait(at + count - @lead)
     :frames(_, frames, count) => track.frames.extend(frames[..count])
     :silence(_, length) => track.frames.grow_by(length, Frame {})
@@ -210,12 +235,13 @@ fn Trial.take_step(edit self, name: Str, step: Step) {
   at: Position = match step {
     :open(_, ahead) | :fade(ahead, _, _) | :pan(ahead, _) => max(@mixer.settled + ahead - 1, 0)
     :frames(aim, _, _) | :silence(aim, _) | :end(aim) => aim.at(@covered(name))
+    :cut(aim, back) => aim.at(max(@covered(name) - back, 0))
   }
 
   match @send(name, step, at) {
     some(:wait(until)) => @waiting[name] = WaitingBlock { step, until }
     // The caller has given up on any block that was waiting, and sent something in its place.
-    none if step is :frames(..) | :silence(..) | :end(_) => @waiting.swap_remove(name)
+    none if step is :frames(..) | :silence(..) | :end(_) | :cut(..) => @waiting.swap_remove(name)
     else => {}
   }
 
@@ -319,4 +345,22 @@ test "tracks that only send samples, in any order, give the model's output" (
 ) {
   steps = blocks.map(((name, frames, count)) => (name, Step.frames(:on, frames, count)))
   compare_with_model(steps, setup, lead: 6)
+}
+
+// One track holds the mix back, so that many of these cuts are in time and drop samples.
+test "tracks that are cut and opened again give the model's output" (
+  clips: List<(Role, Few, [Frame; 6], Few, Few)>,
+  setup: Setup,
+) {
+  var steps: List<(Name, Step)> = [(:a, :end(:on)), (:c, :end(:on))]
+  for (role, ahead, frames, count, back) in clips {
+    steps.extend([
+      (:a, :open(role, ahead)),
+      (:a, :frames(:on, frames, 6)),
+      (:b, :frames(:on, frames, count)),
+      (:a, :cut(:before, back)),
+    ])
+  }
+
+  compare_with_model(steps, setup, lead: 262_144)
 }

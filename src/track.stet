@@ -10,6 +10,7 @@ pub type Track {
   pub readonly name: Text,
   role: Role,
   pub readonly channels: Channels,
+  pub readonly start: Position,    // It has supplied nothing before this.
   pub readonly covered: Position,  // All that comes before this is known.
   pub readonly volume: Envelope = Envelope.new(unity),
   pub readonly pan: Envelope = Envelope.new(0),
@@ -24,12 +25,13 @@ pub type Track {
 
 // A track is silent before its `start`.
 pub fn Track.new(name: Str, role: Role, channels: Channels, start: Position) -> Track {
-  claim result.name == name and result.channels == channels and result.covered == start
+  claim result.name == name and result.channels == channels
+  claim result.start == start and result.covered == start
   claim every position: Position {
     result.input_at(position) == Input { role, frame: Frame {}, volume: unity, pan: 0 }
   }
 
-  Track { name, role, channels, covered: start }
+  Track { name, role, channels, start, covered: start }
 }
 
 fn Track.frame_at(self, position: Position) -> Frame {
@@ -50,6 +52,7 @@ pub spec fn Track.input_at(self, position: Position) -> Input {
 // Whether it plays just what `before` would, from `start` on.
 pub spec fn Track.plays_like(self, before: Track, start: Position) -> Bool {
   @channels == before.channels
+    and @start == before.start
     and every position in start..max_position { @input_at(position) == before.input_at(position) }
 }
 
@@ -121,6 +124,15 @@ pub fn Track.add_frames(edit self, position: Position, frames: [Frame]) {
   if @frames.is_empty() { @frames_start = position }
   while @frames_start + @frames.size < position { @frames.push_back(Frame {}) }
   for frame in frames { @frames.push_back(frame) }
+}
+
+// Drops the samples and the silence from `position` on.
+pub fn Track.cut(edit self, position: Position) {
+  proved require position <= @covered
+
+  while @frames_start + @frames.size > position and not @frames.is_empty() { @frames.pop_back() }
+  @frames_start = min(@frames_start, position)
+  @covered = position
 }
 
 // ## Instructions
