@@ -27,6 +27,7 @@ pub type Command =
   | duck(Ducking)
   | limit(Limiting)
   | end(name: Text, position: Position)
+  | cut(name: Text, position: Position)
   | finish
 
 // ## Commands
@@ -63,6 +64,7 @@ pub fn parse_command(line: [u8]) -> Command? {
       rise: try Rise.of(try rise.parse_digits(10)),
     })
     ["end", name, position] => :end(try parse_name(name), try parse_position(position))
+    ["cut", name, position] => :cut(try parse_name(name), try parse_position(position))
     ["finish"] => :finish
     else => none
   }

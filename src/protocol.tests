@@ -27,6 +27,7 @@ test "a track's commands are read as they were written" (
   expect parse_command("samples b {position} {size}") == :samples("b", position, size)
   expect parse_command("silence c {position} {length}") == :silence("c", position, length)
   expect parse_command("end d {position}") == :end("d", position)
+  expect parse_command("cut e {position}") == :cut("e", position)
 }
 
 test "instructions are read as they were written" (
@@ -75,6 +76,7 @@ test "each number is accepted at both its limits, and refused just past them" {
     ("silence a # 0", ["0", last], ["-1", past]),
     ("silence a 0 #", ["0", last], ["-1", past]),
     ("end a #", ["0", last], ["-1", past]),
+    ("cut a #", ["0", last], ["-1", past]),
     ("volume a # 1", ["0", last], ["-1", past]),
     ("volume a 0 #", ["0", "4"], ["-0.000001", "4.000001"]),
     ("fade a # 0 1", ["0", last], ["-1", past]),

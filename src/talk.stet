@@ -59,6 +59,7 @@ pub fn handle_connection(edit connection: listener.Connection) {
   claim never uses Mixer.set_ducking except [run_command]
   claim never uses Mixer.set_limiting except [run_command]
   claim never uses Mixer.end_track except [run_command]
+  claim never uses Mixer.cut_track except [run_command]
   claim never uses Mixer.finish except [run_command]
 
   var mixer = Mixer.new()
@@ -110,6 +111,7 @@ fn run_command(edit mixer: Mixer, command: Command, payload: [u8]) {
       :duck(settings) => Mixer.set_ducking(_, settings) returned _
       :limit(settings) => Mixer.set_limiting(_, settings) returned _
       :end(name, position) => Mixer.end_track(_, name, position) returned _
+      :cut(name, position) => Mixer.cut_track(_, name, position) returned _
       :finish => Mixer.finish(_) returned _
     }
   }
@@ -123,6 +125,7 @@ fn run_command(edit mixer: Mixer, command: Command, payload: [u8]) {
       + Mixer.set_ducking.calls.size
       + Mixer.set_limiting.calls.size
       + Mixer.end_track.calls.size
+      + Mixer.cut_track.calls.size
       + Mixer.finish.calls.size
     <= 1
 
@@ -136,6 +139,7 @@ fn run_command(edit mixer: Mixer, command: Command, payload: [u8]) {
     :duck(settings) => mixer.set_ducking(settings)
     :limit(settings) => mixer.set_limiting(settings)
     :end(name, position) => mixer.end_track(name, position)
+    :cut(name, position) => mixer.cut_track(name, position)
     :finish => mixer.finish()
   }
 }
