@@ -216,8 +216,53 @@ pub fn Mixer.end_track(edit self, name: Str, position: Position) {
   @last_end = max(@last_end, position)
 }
 
+// Whether a cut leaves the settled stretch alone, or withdraws a track that has no part in it from
+// a mix that will be that long anyway.
+spec fn Mixer.is_in_time_to_cut(self, track: Track, position: Int) -> Bool {
+  position >= @settled or (track.start >= @settled and (@open.size > 1 or @last_end >= @settled))
+}
+
 // Ends a track at a position that it may have passed, and drops what it supplied from there on.
 pub fn Mixer.cut_track(edit self, name: Str, position: Position) {
+  claim if succeeds { @last_end == max(old @last_end, position) } else { identical(self, old self) }
+  claim if not (old self).is_open(name) { fails :no_such_track }
+  claim every track in old @open {
+    if track.name == name {
+      if position > track.covered {
+        fails :out_of_order(expected) and expected == track.covered
+      } else if (old self).is_in_time_to_cut(track, position) {
+        succeeds
+      } else {
+        fails :late(settled) and settled == @settled
+      }
+    }
+  }
+
+  // The other tracks stay just as they were, and so does all that has been mixed.
+  claim every i, track in old @open {
+    if succeeds and track.name == name { identical(@open, (old @open).without(i)) }
+  }
+
+  claim @ended.size == old @ended.size + (if succeeds and position > @settled { 1 } else { 0 })
+    and identical(@ended[..old @ended.size], old @ended)
+  claim identical(@master, old @master)
+
+  // What the track supplied before the cut is still played, and nothing after it is.
+  claim every track in old @open {
+    if succeeds and track.name == name and position > @settled {
+      @ended.last() is some(kept) and kept.is_cut_from(track, position)
+    }
+  }
+
+  // Nothing that's dropped has been mixed already.
+  claim every track in old @open {
+    if succeeds and track.name == name {
+      every supplied in track.start..track.covered {
+        supplied < position or supplied >= @master.heard
+      }
+    }
+  }
+
   index = @index_of(name)
   if position > @open[index].covered { fail Refusal.out_of_order(@open[index].covered) }
 

@@ -69,6 +69,20 @@ pub spec fn Track.has_gained(self, start: Int, frames: [Frame], before: Track) -
     }
 }
 
+// Whether it ends at `end` and is silent from there on, and is otherwise just like `before`.
+pub spec fn Track.is_cut_from(self, before: Track, end: Int) -> Bool {
+  @covered == end
+    and identical(self, Track {
+      ..before,
+      covered: @covered,
+      frames: @frames,
+      frames_start: @frames_start,
+    })
+    and every position: Position {
+      @frame_at(position) == if position < end { before.frame_at(position) } else { Frame {} }
+    }
+}
+
 // Whether it's just like `before`, apart from one more volume or fade.
 pub spec fn Track.has_new_volume(self, change: Change, before: Track) -> Bool {
   identical(self, Track { ..before, volume: @volume })
@@ -129,6 +143,9 @@ pub fn Track.add_frames(edit self, position: Position, frames: [Frame]) {
 // Drops the samples and the silence from `position` on.
 pub fn Track.cut(edit self, position: Position) {
   proved require position <= @covered
+  claim @is_cut_from(old self, position)
+  claim @frames.is_empty() or @frames_start == old @frames_start
+  claim @frames.size <= old @frames.size
 
   while @frames_start + @frames.size > position and not @frames.is_empty() { @frames.pop_back() }
   @frames_start = min(@frames_start, position)
