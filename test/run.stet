@@ -182,6 +182,27 @@ fn try_each_size_of_server(port: net.Port) {
   }
 }
 
+// Every track but t0 is as far ahead as it may be, and is then cut back to its first block.
+fn try_largest_cuts(port: net.Port) {
+  server = start_small_server(port, mebibytes: 128, cores: 1)
+  socket = net.connect("127.0.0.1", port)
+  var caller = Caller { connection: listener.wrap_outgoing(socket.id(), 60s), seed: 0 }
+  for track in 0..track_count { caller.insist("open t{track} background stereo 0\n", "ok") }
+  for block in 0..lead_blocks { caller.supply(1, track_count, block, "ok") }
+
+  lead = lead_blocks * block_frames
+  for track in 1..track_count {
+    caller.insist("silence t{track} {lead} {1_000_000_000_000 - lead}\n", "ok")
+    caller.insist("cut t{track} {block_frames}\n", "ok")
+  }
+
+  caller.supply(0, 1, 0, "ok")
+  caller.insist("cut t0 {block_frames}\n", "ok")
+  caller.insist("finish\n", "done {block_frames} {block_frames}")
+  check(caller.received == block_frames, "the output has the wrong length")
+  stop_server(server)
+}
+
 fn try_starts_that_fail(port: net.Port) {
   server = start_server(port)
   second = exec.run(server_command("127.0.0.1:{port}"), timeout: 10s)
@@ -197,4 +218,5 @@ fn main() {
   try_each_size_of_server(port)
   for looks_ahead in [false, true] { try_largest_mixes_on_a_full_server(port, looks_ahead) }
   try_largest_mixes_beside_a_stalled_caller(port)
+  try_largest_cuts(port)
 }
