@@ -8,7 +8,8 @@ samples and music that dips under speech.
 
 There's no sign-in or encryption, so listen only where you trust the callers. The server takes one
 mix at a time for each 128 MiB of its memory, and always at least one. That memory is the machine's
-or the container's, unless you set a limit such as `STET_MEMORY=2G`.
+or the container's, unless you set a limit such as `STET_MEMORY=2G`. On a server with less than
+128 MiB, a very large mix can be lost partway. An ordinary one of four tracks finishes in 64 MiB.
 
 ## An example
 This writes mix.wav: three seconds of a low tone, which fades in and out, and dips under a high one.
@@ -65,6 +66,7 @@ the sample rate, but all the tracks have to share one. Levels are decimals of up
 | `duck LEVEL THRESHOLD ATTACK HOLD RELEASE [EARLY]` | Sets how the background dips. It starts as `duck 0.25 300 960 14400 24000`, which suits 48 kHz |
 | `limit CEILING FALL RISE` | Turns the whole mix down smoothly around its peaks. Without it, they're clamped |
 | `end NAME POSITION` | Ends a track, and frees its name |
+| `cut NAME POSITION` | Ends a track like `end`, at a position that it may have passed, and drops what it supplied from there on |
 | `finish` | Once every track has ended, returns any audio that was held back, replies `done LENGTH CLAMPED` and closes the connection. With a `limit`, that's `done LENGTH CLAMPED LIMITED PEAK` |
 
 **Audio** comes as `audio POSITION BYTES CLAMPED`, followed by that many bytes of stereo frames.
@@ -81,6 +83,19 @@ order. It's one of the 32 until it ends:
 
 **Order.** A track's `samples`, `silence` and `end` each have to be at the position that it has got
 to. Instructions can come in any order. A volume or a fade takes over from one that's under way.
+
+**Cutting.** A `cut` makes POSITION the track's end position, and can't be past where the track has
+got to. What it drops isn't heard, causes no dip, and adds nothing to CLAMPED, LIMITED or PEAK. The
+frames before it keep their volumes and pans, and no fade is added. What's settled can't be cut, even
+if it's still held back, and gets `error late`. So to end a program with its speech, cut the music
+while the voice is still open and holds the mix there:
+
+    cut music 480000
+    end host 480000
+
+A POSITION before START withdraws the track, and still counts toward the output's length. Until the
+settled position passes START, POSITION may be as early as 0, unless that would leave the output
+longer than every track.
 
 **Waiting.** A block that would end more than 262,144 frames past the audio returned so far gets
 `wait POSITION`, and isn't kept. Supply the other tracks, and send it again once the audio has
@@ -121,7 +136,7 @@ of audio is held back. Keep EARLY at least ATTACK, so that the dip is complete w
 | `error too-long` | The track would pass position 10^12 |
 | `error too-many-tracks` | 32 tracks are open, or have ended and aren't fully settled |
 | `error too-many-changes` | The track has 4,096 volumes and fades, or 4,096 pans, at or after the settled position |
-| `error still-open NAME` | `finish` came before that track's `end` |
+| `error still-open NAME` | `finish` came before that track's `end` or `cut` |
 
 The server closes the connection, and the mix is lost, after `error bad-command` (which includes a
 number that's out of range, or a line over 256 bytes), `error idle` (10 minutes between commands, or
@@ -149,7 +164,10 @@ connection. They assume that memory doesn't run out, and trust Stet's own librar
   one leaves the mix as it was. An ended track counts toward the limit only until it's settled.
 - `samples`, `silence`, `end` and each instruction change only the track that they name. Every other
   open track stays as it was, and an ended track still plays what it supplied.
-- A block that's in order is told to wait exactly when it's too far ahead, and never if it's the one
+- A `cut` leaves its track silent from POSITION on, with the samples, volumes and pans that it had
+  before there. Every other track stays as it was, and so does all that has been mixed. It's refused
+  if any position that it would drop, from the track's START on, has been mixed.
+ to wait exactly when it's too far ahead, and never if it's the one
   that the mix needs. The position that it's told is the first at which it fits.
 
 **The sound**
@@ -178,14 +196,14 @@ connection. They assume that memory doesn't run out, and trust Stet's own librar
   which error a refused one gets, and that the line comes after the command's audio.
 - **The connection.** Slow, silent and simultaneous callers, a full server and shutting down are
   tested on a simulated network. test/run.stet runs four of the largest mixes at once through the
-  built server.
+  built server, and cuts 31 tracks that are as far ahead as they may be.
 - **Memory.** test/run.stet also counts the mixes that servers of several sizes let in, and fills a
   small one with the largest mixes, with and without the longest look-ahead. They all have to finish.
 
 The mixer is also compared with a slow model, written apart from the code and its claims, on
-generated interleavings of tracks and instructions, with and without an early dip and a limit. Some
-of those runs shorten the lead to six frames more than the look-ahead, so that blocks are told to
-wait and are sent again.
+generated interleavings of tracks, instructions and cuts, with and without an early dip and a limit.
+The model mixes as if what was cut had never been sent. Some of those runs shorten the lead to six
+frames more than the look-ahead, so that blocks are told to wait and are sent again.
 
 Speed was measured by hand. An hour of a voice over music at 48 kHz, in 960-frame blocks, took 16
 seconds on one core, and 24 with EARLY and FALL at their largest. A single track took up to 1.9 times
