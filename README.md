@@ -167,7 +167,7 @@ connection. They assume that memory doesn't run out, and trust Stet's own librar
 - A `cut` leaves its track silent from POSITION on, with the samples, volumes and pans that it had
   before there. Every other track stays as it was, and so does all that has been mixed. It's refused
   if any position that it would drop, from the track's START on, has been mixed.
- to wait exactly when it's too far ahead, and never if it's the one
+- A block that's in order is told to wait exactly when it's too far ahead, and never if it's the one
   that the mix needs. The position that it's told is the first at which it fits.
 
 **The sound**
