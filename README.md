@@ -146,27 +146,31 @@ shutdown. A mix is only complete if it ends with `done`.
 
 ## What's proved
 The proofs start from a command that has been read, and stop at the bytes that are handed to the
-connection. They assume that memory doesn't run out, and trust Stet's own libraries.
+connection. They assume that memory doesn't run out, and trust Stet's own libraries. They cover what
+each command does to a mix. That a connection keeps the same mix between commands is only tested.
 
 **Length and order**
-- The mix never passes the position that an open track has covered. Before the next command is
-  read, it's settled up to the first such position, or with no track open, to the furthest end of
-  any track. The audio has been sent up to exactly EARLY + FALL frames before that.
+- Nothing is mixed until every open track has covered it.
+- Before the next command is read, the mix is settled as far as the open track that's furthest
+  behind. With no track open, it's settled to the furthest end of any track. The audio has been sent
+  up to exactly EARLY + FALL frames before the settled position.
 - The audio is sent from position 0 with no gap and no repeat, in blocks of at most 8,192 frames.
   Each block is sent just as it was mixed.
 - `done` only comes once every track has ended. Its length is the furthest end, and is exactly the
   number of frames that have been sent. Its clamped count is the total of those blocks' counts.
 
 **Commands**
-- Each command that's read is run once, with the bytes that followed it, and only succeeds if the
-  mixer accepted it. No other code gives the mixer a command.
+- A command only succeeds if the mixer accepted it, just as it was read and with the bytes that
+  followed it. None is carried out twice, and nothing else gives the mixer a command.
 - The mixer accepts a command exactly when it's in order, on time and within the limits. A refused
-  one leaves the mix as it was. An ended track counts toward the limit only until it's settled.
+  one leaves the mix as it was.
+- An ended track stops counting toward the 32 once it's settled. A settled volume, fade or pan stops
+  counting toward its track's 4,096 too, but that's only tested.
 - `samples`, `silence`, `end` and each instruction change only the track that they name. Every other
   open track stays as it was, and an ended track still plays what it supplied.
-- A `cut` leaves its track silent from POSITION on, with the samples, volumes and pans that it had
-  before there. Every other track stays as it was, and so does all that has been mixed. It's refused
-  if any position that it would drop, from the track's START on, has been mixed.
+- A `cut` silences its track from POSITION on, and keeps the samples, volumes and pans before that.
+  Every other track stays as it was, and so does all that has been mixed. A cut is refused if it
+  would drop samples or declared silence that have been mixed.
 - A block that's in order is told to wait exactly when it's too far ahead, and never if it's the one
   that the mix needs. The position that it's told is the first at which it fits.
 
@@ -183,8 +187,10 @@ connection. They assume that memory doesn't run out, and trust Stet's own librar
   magnitude is over CEILING, and none is clamped. A frame that's at least FALL before or RISE after
   every peak over CEILING is untouched. LIMITED and PEAK are as they're given above.
 - Only background tracks dip, and never below LEVEL. They're all the way down once a voice has been
-  active for ATTACK frames, and so on every loud frame if EARLY is at least ATTACK. They're at full
-  volume when none has been loud for HOLD + RELEASE frames, or will be within EARLY.
+  active for ATTACK frames. If EARLY is at least ATTACK, they're all the way down whenever a voice is
+  louder than THRESHOLD.
+- There's no dip when no voice is louder than THRESHOLD in the last HOLD + RELEASE frames or the next
+  EARLY frames.
 - No sum can overflow. Parsing a command, carrying it out and mixing never panic.
 
 ## What's only tested
