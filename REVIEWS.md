@@ -34,3 +34,38 @@ The likeliest come first.
    keeps the one place of a 128 MiB server for ten minutes, and others get `error full`. A shutdown
    loses a mix and its held-back audio. At 64 MiB, the largest mix stalls for 30 s and then gets
    `error full`, though four tracks finish.
+
+## 2027-01-07, at 0418f4a: no bug found
+
+**What was tried,** all through the built server, and where the review above hadn't looked:
+- The build from before `cut`, on 2,000 random mixes without one. Every byte agreed, with the commands
+  sent ahead and split at random. Ten minutes of a voice over music took about 2.5 s in both.
+- A mix of 25 hours at 48 kHz. A scene with a fade, a pan, a dip, a limit and a cut came out the same
+  across positions 2^31 and 2^32 as near 0, in 4 MiB. Also 102,400 volumes and pans on one track.
+- Callers that read at 4 to 192 KB/s for four minutes, or paused for 55 s after `finish`. Callers that
+  write a line and its samples apart, or send until they're told to wait. The README's example.
+- 148 of the largest mixes in turn on 128 MiB servers of 1 to 64 cores, most of them abandoned: closed
+  or reset, mid-block, mid-audio or after a bad line. Each freed its place at once, and memory stayed
+  under 80 MiB. Four tracks with the longest look-ahead finish in 32 MiB, but not in 16.
+- 13,000 short mixes from up to 200 callers at once, on 1 to 16 places. None that was let in was lost
+  or wrong. Floods of refusals, `duck`, `wait` and `cut` held up a neighbor for under 6 ms.
+- IPv6, port 0, bad addresses, a limit of 64 files, a signal during a short mix, and a server that was
+  frozen for 65 s in the middle of a block.
+
+**For the owner to decide,** besides the five above, which are still open. None breaks a stated rule.
+
+6. **Should a track that has ended still take a `cut` or a fade?** A caller may well `end` its music
+   when the file runs out. With the voice holding the mix at 0, `end music 130000` makes both
+   `cut music 4800` and `fade music 2400 2400 0` get `error no-such-track`. The mix is then
+   `done 130000 0`, though none of it was settled. The ticket only cuts an open track, so the caller
+   has to leave the music open until it knows where the program ends.
+7. **Should an instruction before a track's START be accepted when its name was reused?** With the mix
+   held at 0, a `clip` supplies 0 to 4 and ends, and a new `clip` opens at 4. `fade clip 2 2 0`, meant
+   for the first, gets `ok`. The first isn't faded, and all of the second is silent, with no warning.
+   A name for each clip avoids it.
+8. **Should ended clips count toward the 32?** A caller that opens its music and then sends each
+   sentence as a track, ending each one, gets `error too-many-tracks` on the 32nd, with only the music
+   open. Supplying the music as it goes avoids it.
+9. **May a very slow caller lose its mix?** One that read steadily at 2 KB/s was reset after 97 s. On
+   a full server, one that sent a block at 100 bytes a second got `error full` partway through it. Both
+   are the server library's limits, and far slower than speech. README.md gives neither.
