@@ -271,6 +271,50 @@ test "only the final sum is rounded or clamped" with scenarios {
   })
 }
 
+// ## Levels with many digits
+
+test "levels are taken as a float prints them" with scenarios {
+  with_server(() => {
+    set_up(["open a effect mono 0", "volume a 0 0.7079457843841379"])
+    set_up(["volume a 1 0.30000000000000004", "fade a 2 2 6.123233995736766e-17"])
+    expect send(samples("a", 0, [10000; 5])) == audio(0, [7079, 3000, 3000, 1500, 0]) + "ok\n"
+    expect_last_reply("end a 5\nfinish\n", "ok\ndone 5 0\n")
+  })
+}
+
+test "a level is rounded as it's written, with halves away from zero" with scenarios {
+  with_server(() => {
+    set_up(["open a effect mono 0", "volume a 0 0.0000495", "volume a 1 0.00004949999999999999"])
+    set_up(["volume a 2 1", "pan a 2 -0.9999505", "pan a 3 -0.9999504"])
+    expect send(samples("a", 0, [10100; 4])) == "audio 0 16 0 (1,1) (0,0) (10100,0) (10100,1)\nok\n"
+    expect_last_reply("end a 4\nfinish\n", "ok\ndone 4 0\n")
+  })
+}
+
+test "a dip's level may have many digits" with scenarios {
+  with_server(() => {
+    set_up(["duck 0.251188643150958 300 1 0 1"])
+    set_up(["open bed background mono 0", "open host voice mono 0"])
+    expect send(samples("bed", 0, [10000, 10000])) == "ok\n"
+    expect send(samples("host", 0, [1000, 0])) == audio(0, [3512, 10000]) + "ok\n"
+  })
+}
+
+test "a level's range is checked after it's rounded" with scenarios {
+  line = each(
+    "volume a 0 4.0000005",
+    "volume a 0 -0.0000005",
+    "pan a 0 -1.0000005",
+    "volume a 0 nan",
+    "volume a 0 inf",
+  )
+  with_server(() => {
+    set_up(["open a effect mono 0", "volume a 0 4.0000004", "volume a 0 -1e-17"])
+    set_up(["pan a 0 1.0000000000000002", "fade a 0 1 0.0000001"])
+    expect_last_reply("{line}\n", "error bad-command\n")
+  })
+}
+
 // ## Ducking
 
 test "the background dips under a voice and comes back, and an effect doesn't" with scenarios {
