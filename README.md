@@ -53,7 +53,12 @@ waiting for their replies, as long as you keep reading.
 
 Samples are signed 16-bit little-endian, with left before right in stereo. A *frame* is what plays
 at one instant, and positions and lengths count frames, up to 10^12. The server never needs to know
-the sample rate, but all the tracks have to share one. Levels are decimals of up to six places.
+the sample rate, but all the tracks have to share one.
+
+A LEVEL or SIDE is a decimal with any number of places that fits the line, with or without an
+exponent, such as `0.7079457843841379` or `6.1e-17`. It's rounded as written to the nearest
+millionth, with halves away from zero, and only then checked against its range. Every other number
+is whole, and has only digits.
 
 | Command | What it does |
 |-|-|
@@ -139,10 +144,10 @@ of audio is held back. Keep EARLY at least ATTACK, so that the dip is complete w
 | `error still-open NAME` | `finish` came before that track's `end` or `cut` |
 
 The server closes the connection, and the mix is lost, after `error bad-command` (which includes a
-number that's out of range, or a line over 256 bytes), `error idle` (10 minutes between commands, or
-one in the middle of one), `error full` and `error shutting-down`. It also drops a caller that
-leaves its replies unread for a minute, or that's still being sent audio a few seconds into a
-shutdown. A mix is only complete if it ends with `done`.
+number that's out of range or isn't finite, or a line over 256 bytes), `error idle` (10 minutes
+between commands, or one in the middle of one), `error full` and `error shutting-down`. It also drops
+a caller that leaves its replies unread for a minute, or that's still being sent audio a few seconds
+into a shutdown. A mix is only complete if it ends with `done`.
 
 ## What's proved
 The proofs start from a command that has been read, and stop at the bytes that are handed to the
@@ -195,7 +200,8 @@ each command does to a mix. That a connection keeps the same mix between command
 
 ## What's only tested
 - **Reading a line.** Each command is read back from generated values, and each number is tried at
-  and just past its limits.
+  and just past its limits. Rounding a level is tried on generated digits and exponents, from half a
+  millionth below to half above.
 - **The numbers in this page,** such as the ducking's defaults, the 32 tracks and the 262,144 frames
   of lead. The proofs take those from the code.
 - **Replies.** That covers the wording of each line but `audio`, that a good command gets `ok`,

@@ -733,7 +733,7 @@ test "a bad line closes the connection" with scenarios {
     "limit 1 1 0",
     "limit 1 1 1000001",
     "limit 1 1",
-    "fade a 0 1 0.0000001",
+    "fade a 0 1 4.0000005",
     "open a! effect mono 0",
     "open a effect mono -1",
     "end a 1000000000001",

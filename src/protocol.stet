@@ -1,4 +1,5 @@
 // The text and bytes that are sent each way. README.md describes them.
+import decimal
 import ./bus { Role }
 import ./ducking { Ducking, Early, Hold, Slope, Threshold }
 import ./envelope { Change, PanChange, VolumeChange }
@@ -13,8 +14,6 @@ pub const max_payload_size = 256 << 10
 
 const max_name_size = 64
 const name_characters = ascii_set_where(c => c is 'a'..='z' | 'A'..='Z' | '0'..='9' | '-' | '_')
-
-type Millionths = Decimal(6)
 
 pub type PayloadSize = Int where 0 <= it <= max_payload_size
 
@@ -86,8 +85,25 @@ fn parse_length(word: Str) -> FrameCount? { FrameCount.of(try word.parse_digits(
 
 fn parse_size(word: Str) -> PayloadSize? { PayloadSize.of(try word.parse_digits(10)) }
 
+// Rounds a decimal of any length to the nearest millionth, with halves away from zero. It works on
+// the digits, since a float could put a number on the wrong side of a half.
+fn parse_millionths(word: Str) -> Int? {
+  // This is quicker, for a number that needs no rounding.
+  if decimal.read(word, places: 6) is some(exact) { return exact }
+
+  number = try decimal.split(word)
+  (digits, scale) = number.significant()
+
+  // No digit after the seventh place can change which way it rounds.
+  dropped = max(-7 - scale, 0)
+  if dropped >= digits.size { return 0 }
+  kept = try digits.bytes[..digits.size - dropped].parse_digits(10)
+  ten_millionths = try decimal.from_digits(kept, scale + dropped, places: 7)
+  ten_millionths.mul_div(if number.is_negative { -1 } else { 1 }, 10, :half_up)
+}
+
 fn parse_level(word: Str, low: Level, high: Level) -> Level? {
-  level = (try Millionths.read(word)).units
+  level = try parse_millionths(word)
   if low <= level <= high { level } else { none }
 }
 
