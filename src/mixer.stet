@@ -11,6 +11,8 @@ import ./units { Frame, FrameCount, Position, max_lead, max_position, max_tracks
 
 part lemmas/mixer
 
+data TrackEnd { name: Text, position: Position }
+
 pub type Mixer {
   // How far past the returned audio a track's samples may reach. Only tests make it shorter.
   pub readonly lead: FrameCount = max_lead,
@@ -21,6 +23,9 @@ pub type Mixer {
   ended: List<Track> = [],  // Those that end after `settled`, and so have more to play.
   pub readonly master: Master = Master.new(Ducking {}, none),
   pub readonly is_finished: Bool = false,
+
+  // Every track that has been ended or cut, however long ago.
+  past_ends: ProofOnly<List<TrackEnd>> = proof_only([]),
 }
   // Nothing has been mixed that an open track has yet to cover.
   claim every track in @open { @settled <= track.covered }
@@ -39,6 +44,16 @@ pub type Mixer {
   // An ended track only takes up a place until it has been mixed.
   claim every track in @ended { @settled < track.covered }
 
+  // From the settled position on, the ended tracks tell all that's needed about a name's past.
+  claim every end in @past_ends {
+    end.position <= @settled
+      or any track in @ended { track.name == end.name and track.covered == end.position }
+  }
+
+  claim every track in @ended {
+    any end in @past_ends { track.name == end.name and track.covered == end.position }
+  }
+
   // No track holds more than `lead` frames.
   claim every track in @open { track.holds_only(@settled, @settled + @lead) }
   claim every track in @ended { track.holds_only(@settled, @settled + @lead) }
@@ -55,7 +70,9 @@ pub type Mixer {
       and @master.clamped == old @master.clamped
   }
 
-  claim every method except [end_track, cut_track] { @last_end == old @last_end }
+  claim every method except [end_track, cut_track] {
+    @last_end == old @last_end and @past_ends == old @past_ends
+  }
 
   // Only `finish` lets out the audio that's held back.
   claim every method except [finish] { @is_finished == old @is_finished }
@@ -78,6 +95,7 @@ pub type Mixer {
 pub fn Mixer.new() -> Mixer {
   claim result.lead == max_lead and result.settled == 0 and not result.is_finished
   claim result.master.returned == 0 and result.master.clamped == 0
+  claim result.past_ends.is_empty()
 
   Mixer {}
 }
@@ -89,6 +107,14 @@ spec fn Mixer.is_open(self, name: Str) -> Bool {
 // Whether a track is open, and has got to exactly this position.
 spec fn Mixer.has_reached(self, name: Str, position: Int) -> Bool {
   any track in @open { track.name == name and track.covered == position }
+}
+
+// Whether a position that isn't settled is before the open track's start, and before the end of an
+// earlier track with its name.
+spec fn Mixer.is_name_reused(self, name: Str, position: Int) -> Bool {
+  position >= @settled
+    and (any track in @open { track.name == name and position < track.start })
+    and any end in @past_ends { end.name == name and position < end.position }
 }
 
 // Whether all of the mix is as it was, apart from what the named track holds.
@@ -199,6 +225,7 @@ pub fn Mixer.add_frames(edit self, name: Str, position: Position, frames: [Frame
 // The caller says where the track ends, so that a block that was refused can't go unnoticed.
 pub fn Mixer.end_track(edit self, name: Str, position: Position) {
   claim if succeeds { @last_end == max(old @last_end, position) } else { identical(self, old self) }
+  claim if succeeds { @past_ends == old @past_ends + [TrackEnd { name, position }] }
   claim succeeds == (old self).has_reached(name, position)
 
   // The other tracks stay open, just as they were.
@@ -214,6 +241,7 @@ pub fn Mixer.end_track(edit self, name: Str, position: Position) {
   track = @open.remove(index)
   if position > @settled { @ended.push(track) }
   @last_end = max(@last_end, position)
+  @past_ends = proof_only(@past_ends + [TrackEnd { name, position }])
 }
 
 // Whether a cut leaves the settled stretch alone, or withdraws a track that has no part in it from
@@ -225,11 +253,14 @@ spec fn Mixer.is_in_time_to_cut(self, track: Track, position: Int) -> Bool {
 // Ends a track at a position that it may have passed, and drops what it supplied from there on.
 pub fn Mixer.cut_track(edit self, name: Str, position: Position) {
   claim if succeeds { @last_end == max(old @last_end, position) } else { identical(self, old self) }
+  claim if succeeds { @past_ends == old @past_ends + [TrackEnd { name, position }] }
   claim if not (old self).is_open(name) { fails :no_such_track }
   claim every track in old @open {
     if track.name == name {
       if position > track.covered {
         fails :out_of_order(expected) and expected == track.covered
+      } else if (old self).is_name_reused(name, position) {
+        fails :name_reused
       } else if (old self).is_in_time_to_cut(track, position) {
         succeeds
       } else {
@@ -275,6 +306,7 @@ pub fn Mixer.cut_track(edit self, name: Str, position: Position) {
   track.cut(position)
   if position > @settled { @ended.push(track) }
   @last_end = max(@last_end, position)
+  @past_ends = proof_only(@past_ends + [TrackEnd { name, position }])
 }
 
 // Says that no more tracks will come, so that `mix_next` returns all the rest.
@@ -304,9 +336,11 @@ pub fn Mixer.change_volume(edit self, name: Str, change: VolumeChange) {
   claim @differs_only_in(name, old self)
   claim succeeds
     == (change.position >= @settled
+      and not (old self).is_name_reused(name, change.position)
       and any track in old @open { track.name == name and track.volume.has_room() })
+  claim (fails :name_reused) == (old self).is_name_reused(name, change.position)
   claim if fails and (old self).is_open(name) and change.position >= @settled {
-    fails :too_many_changes
+    fails :name_reused or fails :too_many_changes
   }
 
   claim every i, track in old @open {
@@ -323,9 +357,11 @@ pub fn Mixer.change_pan(edit self, name: Str, change: PanChange) {
   claim @differs_only_in(name, old self)
   claim succeeds
     == (change.position >= @settled
+      and not (old self).is_name_reused(name, change.position)
       and any track in old @open { track.name == name and track.pan.has_room() })
+  claim (fails :name_reused) == (old self).is_name_reused(name, change.position)
   claim if fails and (old self).is_open(name) and change.position >= @settled {
-    fails :too_many_changes
+    fails :name_reused or fails :too_many_changes
   }
 
   claim every i, track in old @open {

@@ -169,6 +169,12 @@ fn Trial.tell_model(edit self, name: Str, step: Step, at: Position) {
   }
 
   index = found else fail Refusal.no_such_track
+  if step is :fade(..) | :pan(..) | :cut(..)
+      and ready <= at < @tracks[index].start
+      and @tracks[..index].any(earlier => earlier.name == name and at < earlier.frames.size) {
+    fail Refusal.name_reused
+  }
+
   if step is :cut(..) {
     @tracks = model_cut(@tracks, index, at)
     return
@@ -359,6 +365,42 @@ test "tracks that are cut and opened again give the model's output" (
       (:a, :frames(:on, frames, 6)),
       (:b, :frames(:on, frames, count)),
       (:a, :cut(:before, back)),
+    ])
+  }
+
+  compare_with_model(steps, setup, lead: 262_144)
+}
+
+type Command = fade | pan | cut
+
+// Clips take turns with two names, while a third track holds the mix back. So the commands fall on
+// both sides of each start, each earlier end and the settled position.
+test "commands for a name that's reused give the model's replies and output" (
+  clips: List<(Bool, Few, [Frame; 6], Few, Few, List<(Command, Few)>)>,
+  setup: Setup,
+) {
+  var steps: List<(Name, Step)> = [(:a, :end(:on)), (:c, :end(:on))]
+  for (is_first_name, ahead, frames, count, back, commands) in clips {
+    name: Name = if is_first_name { :a } else { :c }
+    steps.push((name, :open(:effect, ahead)))
+    for (command, distance) in commands.first_items(3) {
+      steps.push(
+        (
+          name,
+          match command {
+            :fade => :fade(distance, 2, 500_000)
+            :pan => :pan(distance, 500_000)
+            :cut => :cut(:on, distance)
+          },
+        )
+      )
+    }
+
+    steps.extend([
+      (name, :frames(:on, frames, count)),
+      (name, :cut(:on, back / 2)),
+      (name, :end(:on)),
+      (:b, :silence(:on, back % 2)),
     ])
   }
 

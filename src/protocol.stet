@@ -184,6 +184,7 @@ pub fn refusal_line(refusal: Refusal) -> Text {
     :wait(until) => "wait {until}\n"
     :no_such_track => "error no-such-track\n"
     :name_taken => "error name-taken\n"
+    :name_reused => "error name-reused\n"
     :too_many_tracks => "error too-many-tracks\n"
     :too_many_changes => "error too-many-changes\n"
     :late(settled) => "error late {settled}\n"
