@@ -27,6 +27,8 @@
 11. What a `cut` drops leaves no trace in the mix, and what it keeps is played in full. One that
     comes too late for that, or for rule 1, is refused.
 12. A `cut` drops nothing from any other track.
+13. A level gives exactly the replies and sound that its nearest millionth gives.
+14. A mix that reuses no name is never refused as `name-reused`.
 
 ## Other rules that a caller would notice
 - Instructions for the same position apply in the order that they were sent, so `volume` 0 and then

@@ -100,7 +100,19 @@ while the voice is still open and holds the mix there:
 
 A POSITION before START withdraws the track, and still counts toward the output's length. Until the
 settled position passes START, POSITION may be as early as 0, unless that would leave the output
-longer than every track.
+longer than every track, or the next rule refuses it.
+
+**Reusing a name.** A command always goes to the open track with its name. So that one meant for an
+earlier track doesn't land there, a `volume`, `fade`, `pan` or `cut` gets `error name-reused` when its
+POSITION is all of these:
+- at or after the settled position
+- before the START of the open track with that name
+- before the end position of any earlier track with that name, whether it was ended or cut
+
+This can't catch every such mistake. Where two tracks with one name overlap, the open one takes the
+command. A `cut` before the settled position can still withdraw the open one, too. To be safe, give
+each clip its own name. To withdraw a track whose name was reused, cut it at its START, or at the
+furthest end of the earlier ones.
 
 **Waiting.** A block that would end more than 262,144 frames past the audio returned so far gets
 `wait POSITION`, and isn't kept. Supply the other tracks, and send it again once the audio has
@@ -137,6 +149,7 @@ of audio is held back. Keep EARLY at least ATTACK, so that the dip is complete w
 | `error out-of-order POSITION` | The track has got to POSITION |
 | `error late POSITION` | Everything before POSITION is settled |
 | `error no-such-track`, `error name-taken` | No open track has that name, or one already has |
+| `error name-reused` | The command may have been meant for an earlier track with that name. This is checked before `too-many-changes` |
 | `error partial-frame` | BYTES isn't a whole number of frames |
 | `error too-long` | The track would pass position 10^12 |
 | `error too-many-tracks` | 32 tracks are open, or have ended and aren't fully settled |
@@ -167,8 +180,10 @@ each command does to a mix. That a connection keeps the same mix between command
 **Commands**
 - A command only succeeds if the mixer accepted it, just as it was read and with the bytes that
   followed it. None is carried out twice, and nothing else gives the mixer a command.
-- The mixer accepts a command exactly when it's in order, on time and within the limits. A refused
-  one leaves the mix as it was.
+- The mixer accepts a command exactly when it's in order, on time, within the limits and not refused
+  for a reused name. A refused one leaves the mix as it was.
+- The mixer refuses a volume, fade, pan or cut as `name-reused` exactly when the three conditions
+  above hold, counting every track that has ended in the mix. So it never does if no name was reused.
 - An ended track stops counting toward the 32 once it's settled. A settled volume, fade or pan stops
   counting toward its track's 4,096 too, but that's only tested.
 - `samples`, `silence`, `end` and each instruction change only the track that they name. Every other
@@ -205,7 +220,7 @@ each command does to a mix. That a connection keeps the same mix between command
 - **The numbers in this page,** such as the ducking's defaults, the 32 tracks and the 262,144 frames
   of lead. The proofs take those from the code.
 - **Replies.** That covers the wording of each line but `audio`, that a good command gets `ok`,
-  which error a refused one gets, and that the line comes after the command's audio.
+  which error most refused ones get, and that the line comes after the command's audio.
 - **The connection.** Slow, silent and simultaneous callers, a full server and shutting down are
   tested on a simulated network. test/run.stet runs four of the largest mixes at once through the
   built server, and cuts 31 tracks that are as far ahead as they may be.
@@ -215,7 +230,8 @@ each command does to a mix. That a connection keeps the same mix between command
 The mixer is also compared with a slow model, written apart from the code and its claims, on
 generated interleavings of tracks, instructions and cuts, with and without an early dip and a limit.
 The model mixes as if what was cut had never been sent. Some of those runs shorten the lead to six
-frames more than the look-ahead, so that blocks are told to wait and are sent again.
+frames more than the look-ahead, so that blocks are told to wait and are sent again. In others, clips
+take turns with two names.
 
 Speed was measured by hand. An hour of a voice over music at 48 kHz, in 960-frame blocks, took 16
 seconds on one core, and 24 with EARLY and FALL at their largest. A single track took up to 1.9 times

@@ -140,6 +140,14 @@ fn Mixer.check_not_late(self, position: Position) {
   if position < @settled { fail Refusal.late(@settled) }
 }
 
+// Refuses a command that may have been meant for an earlier track with this open track's name.
+fn Mixer.check_name_not_reused(self, track: Track, position: Position) {
+  if @settled <= position < track.start
+      and @ended.any(earlier => earlier.name == track.name and position < earlier.covered) {
+    fail Refusal.name_reused
+  }
+}
+
 // ## Tracks
 
 pub fn Mixer.channels_of(self, name: Str) -> Channels {
@@ -296,6 +304,7 @@ pub fn Mixer.cut_track(edit self, name: Str, position: Position) {
 
   index = @index_of(name)
   if position > @open[index].covered { fail Refusal.out_of_order(@open[index].covered) }
+  @check_name_not_reused(@open[index], position)
 
   // What's settled can't be taken back, so the mix can lose neither its sound nor its length.
   has_begun = @open[index].start < @settled
@@ -349,6 +358,7 @@ pub fn Mixer.change_volume(edit self, name: Str, change: VolumeChange) {
 
   index = @index_of(name)
   @check_not_late(change.position)
+  @check_name_not_reused(@open[index], change.position)
   @open[index].change_volume(change)
 }
 
@@ -370,6 +380,7 @@ pub fn Mixer.change_pan(edit self, name: Str, change: PanChange) {
 
   index = @index_of(name)
   @check_not_late(change.position)
+  @check_name_not_reused(@open[index], change.position)
   @open[index].change_pan(change)
 }
 

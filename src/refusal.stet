@@ -5,7 +5,8 @@ pub type Refusal =
   | wait(until: Position)  // The block can be sent again once the audio has got this far.
   | no_such_track
   | name_taken
-  | name_reused  // The position belongs to an earlier track with that name, and not to the open one.
+  // The position belongs to an earlier track with that name, and not to the open one.
+  | name_reused
   | too_many_tracks
   | too_many_changes
   | late(settled: Position)           // The position has already been mixed.
