@@ -1,10 +1,7 @@
 # Notes
 
 ## Open questions
-- **Is `error late` the right answer to a `cut` before the settled position?** The ticket doesn't
-  say. What's settled has been mixed, even if it's still held back, so rules 1 and 11 refuse such a
-  cut. A caller therefore has to cut the music *before* it ends the last voice. A track that hasn't
-  begun can still be withdrawn at any position, unless that would break rule 1.
+None.
 
 ## Rules that must always hold
 1. The output is exactly as long as the end position of the last track, with no gap and no repeat.
@@ -33,7 +30,6 @@
 ## Other rules that a caller would notice
 - Instructions for the same position apply in the order that they were sent, so `volume` 0 and then
   `fade` is a fade in.
-- A track takes no more instructions once it has ended, even for a stretch that isn't settled yet.
 - A track that supplies nothing still has an end position, and counts toward the output's length.
   So does one that's cut before its START, which is one of the 32 until that end is settled.
 - Whether a `cut` is late goes by positions alone, so settled silence can't be cut either.

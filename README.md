@@ -89,6 +89,10 @@ order. It's one of the 32 until it ends:
 **Order.** A track's `samples`, `silence` and `end` each have to be at the position that it has got
 to. Instructions can come in any order. A volume or a fade takes over from one that's under way.
 
+**Ending.** An ended track takes no `cut` or instruction, even for a stretch that isn't settled yet.
+So leave music open for as long as you may want to fade or cut it, even after its file has run out.
+The mix waits for an open track, so declare silence for it if the others go on past its samples.
+
 **Cutting.** A `cut` makes POSITION the track's end position, and can't be past where the track has
 got to. What it drops isn't heard, causes no dip, and adds nothing to CLAMPED, LIMITED or PEAK. The
 frames before it keep their volumes and pans, and no fade is added. What's settled can't be cut, even
@@ -162,6 +166,16 @@ between commands, or one in the middle of one), `error full` and `error shutting
 a caller that leaves its replies unread for a minute, or that's still being sent audio a few seconds
 into a shutdown. A mix is only complete if it ends with `done`.
 
+**Slow callers.** To keep your mix, read at about 8 KB a second or more while replies are waiting.
+The server only learns of your reading in steps of some hundreds of KB, and resets the connection
+after a minute without one. So a caller that reads steadily at 2 KB a second can be dropped, and one
+that has raised its receive buffer to megabytes needs about 16 KB a second.
+
+Send each command and its samples at about 300 bytes a second or more. A full server may give the
+place of a slower sender to a newcomer, with `error full`. One that's short of memory may end a slow
+sender's mix too. Otherwise, only the limits on pauses above apply. For comparison, audio at 48 kHz
+comes back at 192 KB a second.
+
 ## What's proved
 The proofs start from a command that has been read, and stop at the bytes that are handed to the
 connection. They assume that memory doesn't run out, and trust Stet's own libraries. They cover what
@@ -223,7 +237,8 @@ each command does to a mix. That a connection keeps the same mix between command
   which error most refused ones get, and that the line comes after the command's audio.
 - **The connection.** Slow, silent and simultaneous callers, a full server and shutting down are
   tested on a simulated network. test/run.stet runs four of the largest mixes at once through the
-  built server, and cuts 31 tracks that are as far ahead as they may be.
+  built server, and cuts 31 tracks that are as far ahead as they may be. The slowest rates of reading
+  and sending were only measured by hand, on Linux over loopback.
 - **Memory.** test/run.stet also counts the mixes that servers of several sizes let in, and fills a
   small one with the largest mixes, with and without the longest look-ahead. They all have to finish.
 
