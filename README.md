@@ -115,8 +115,8 @@ POSITION is all of these:
 
 This can't catch every such mistake. Where two tracks with one name overlap, the open one takes the
 command. A `cut` before the settled position can still withdraw the open one, too. To be safe, give
-each clip its own name. To withdraw a track whose name was reused, cut it at its START, or at the
-furthest end of the earlier ones.
+each clip its own name. To withdraw a track whose name was reused, cut it at the furthest end of
+the earlier ones, or at its own START if that comes first.
 
 **Waiting.** A block that would end more than 262,144 frames past the audio returned so far gets
 `wait POSITION`, and isn't kept. Supply the other tracks, and send it again once the audio has
