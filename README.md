@@ -237,8 +237,9 @@ each command does to a mix. That a connection keeps the same mix between command
   which error most refused ones get, and that the line comes after the command's audio.
 - **The connection.** Slow, silent and simultaneous callers, a full server and shutting down are
   tested on a simulated network. test/run.stet runs four of the largest mixes at once through the
-  built server, and cuts 31 tracks that are as far ahead as they may be. The slowest rates of reading
-  and sending were only measured by hand, on Linux over loopback.
+  built server, cuts 31 tracks that are as far ahead as they may be, and gives 31 tracks one name and
+  levels that fill their lines. The slowest rates of reading and sending were only measured by hand,
+  on Linux over loopback.
 - **Memory.** test/run.stet also counts the mixes that servers of several sizes let in, and fills a
   small one with the largest mixes, with and without the longest look-ahead. They all have to finish.
 

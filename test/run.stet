@@ -203,6 +203,36 @@ fn try_largest_cuts(port: net.Port) {
   stop_server(server)
 }
 
+// Every track but the one that holds the mix has the same long name, and the levels fill their
+// lines.
+fn try_longest_levels_on_a_reused_name(port: net.Port) {
+  server = start_small_server(port, mebibytes: 128, cores: 1)
+  socket = net.connect("127.0.0.1", port)
+  var caller = Caller { connection: listener.wrap_outgoing(socket.id(), 60s), seed: 0 }
+  caller.insist("duck 0.".pad_end(248, '9') + " 0 1 0 1\n", "ok")
+  caller.insist("open hold effect mono 0\n", "ok")
+
+  name = "n".repeat(64)
+  last = 1_000_000_000_000
+  for end in last - 30..last {
+    caller.insist("open {name} effect mono {end}\n", "ok")
+    caller.insist("end {name} {end}\n", "ok")
+  }
+
+  caller.insist("open {name} effect mono {last}\n", "ok")
+  for (at, expected) in [(last - 2, "error name-reused"), (last - 1, "ok")] {
+    for command in ["fade {name} {at} {last}", "pan {name} {at}"] {
+      for _ in 0..4096 {
+        caller.insist("{command} 0.".pad_end(256, '9') + "\n", expected)
+      }
+    }
+
+    caller.insist("cut {name} {at}\n", expected)
+  }
+
+  stop_server(server)
+}
+
 fn try_starts_that_fail(port: net.Port) {
   server = start_server(port)
   second = exec.run(server_command("127.0.0.1:{port}"), timeout: 10s)
@@ -219,4 +249,5 @@ fn main() {
   for looks_ahead in [false, true] { try_largest_mixes_on_a_full_server(port, looks_ahead) }
   try_largest_mixes_beside_a_stalled_caller(port)
   try_largest_cuts(port)
+  try_longest_levels_on_a_reused_name(port)
 }
