@@ -1,73 +1,12 @@
 // These tests run the real main on a simulated network and clock.
 import tasks
 import server/scenarios { checkpoint, send_sigterm, wait, write_bytes }
+import ./scenes/caller {
+  audio, expect_last_reply, left_side_after, samples, send, send_on, set_up, stereo_audio,
+}
 
 fn with_server(scenario: fn()) {
   scenarios.run(main, settings: ["--listen", "127.0.0.1:8090"], scenario)
-}
-
-// Shows what the server sent, with each block's bytes as a list of (left, right) samples.
-fn readable(bytes: [u8]) -> Text {
-  var text = "", at = 0
-  while at < bytes.size {
-    line = bytes[at..].cut('\n').0.utf8_lossy()
-    at += line.size + 1
-    text.add(line)
-    if line.words().list() is ["audio", _, size_word, ..] {
-      size = size_word.to_int() else panic("a block's size is a number")
-      samples = bytes[at..at + size].load_le16s(bits => i16.wrap(bits))
-      for i in 0..samples.size by 2 { text.add(" ({samples[i]},{samples[i + 1]})") }
-      at += size
-    }
-
-    text.add("\n")
-  }
-
-  text
-}
-
-// Sends bytes on the named connection, and returns what arrives within a second.
-fn send_on(connection: Str, bytes: [u8]) -> Text {
-  readable(write_bytes(connection, bytes, 1s).bytes())
-}
-
-fn send(bytes: [u8]) -> Text { send_on("caller", bytes) }
-
-// For output that's too long to show. Sends bytes, and returns the left side of the audio that
-// comes back, which has to start at `start` and be followed by `ok`.
-fn left_side_after(bytes: [u8], start: Int) -> List<Int> {
-  reply = write_bytes("caller", bytes, 1s).bytes()
-  var left = List<Int>(), at = 0
-  while reply[at..].starts_with("audio ") {
-    line = reply[at..].cut('\n').0.utf8_lossy()
-    [_, position, size_word, _] = line.words().list() else panic("a block's line has four words")
-    expect position == "{start + left.size}"
-    size = size_word.to_int() else panic("a block's size is a number")
-    at += line.size + 1
-    for offset in 0..size by 4 { left.push(i16.wrap(reply.load_le16(at + offset))) }
-    at += size
-  }
-
-  expect reply[at..] == "ok\n"
-  left
-}
-
-// A `samples` command with its payload.
-fn samples(name: Str, position: Int, values: [i16]) -> List<u8> {
-  var bytes = copy "samples {name} {position} {2 * values.size}\n".bytes
-  for value in values { bytes.put_le16(u16.wrap(value)) }
-  bytes
-}
-
-// Sends commands that should each be accepted, and release no audio.
-fn set_up(lines: [Str]) {
-  for line in lines { expect send("{line}\n") == "ok\n" }
-}
-
-fn expect_last_reply(bytes: [u8], expected: Str) {
-  reply = write_bytes("caller", bytes, 1s)
-  expect readable(reply.bytes()) == expected
-  expect reply.is_closed()
 }
 
 // ## Lining tracks up
@@ -75,20 +14,19 @@ fn expect_last_reply(bytes: [u8], expected: Str) {
 test "a stretch is returned once every open track has covered it" with scenarios {
   with_server(() => {
     expect send("open a effect mono 0\nopen b effect mono 0\nsilence a 0 3\n") == "ok\nok\nok\n"
-    expect send("silence b 0 2\n") == "audio 0 8 0 (0,0) (0,0)\nok\n"
-    expect send("silence b 2 2\n") == "audio 2 4 0 (0,0)\nok\n"
+    expect send("silence b 0 2\n") == audio(0, [0, 0]) + "ok\n"
+    expect send("silence b 2 2\n") == audio(2, [0]) + "ok\n"
     expect send("end b 4\n") == "ok\n"
     expect send("finish\n") == "error still-open a\n"
-    expect send("end a 3\n") == "audio 3 4 0 (0,0)\nok\n"
+    expect send("end a 3\n") == audio(3, [0]) + "ok\n"
     expect_last_reply("finish\n", "done 4 0\n")
   })
 }
 
 test "a long stretch comes in blocks of 8,192 frames, and all before the reply" with scenarios {
   with_server(() => {
-    full_block = " (0,0)".repeat(8192)
     expect send("open a effect mono 16385\n")
-      == "audio 0 32768 0{full_block}\naudio 8192 32768 0{full_block}\naudio 16384 4 0 (0,0)\nok\n"
+      == audio(0, [0; 8192]) + audio(8192, [0; 8192]) + audio(16384, [0]) + "ok\n"
     set_up(["end a 16385"])
     expect_last_reply("finish\n", "done 16385 0\n")
   })
@@ -100,10 +38,10 @@ test "a mix with no tracks is empty" with scenarios {
 
 test "a track can join at any position that hasn't been mixed" with scenarios {
   with_server(() => {
-    expect send("open a effect mono 1\n") == "audio 0 4 0 (0,0)\nok\n"
+    expect send("open a effect mono 1\n") == audio(0, [0]) + "ok\n"
     expect send("open b effect mono 0\n") == "error late 1\n"
     expect send("open a effect mono 1\n") == "error name-taken\n"
-    expect send("end a 1\nopen a effect mono 2\n") == "ok\naudio 1 4 0 (0,0)\nok\n"
+    expect send("end a 1\nopen a effect mono 2\n") == "ok\n" + audio(1, [0]) + "ok\n"
   })
 }
 
@@ -111,7 +49,7 @@ test "an empty track holds the mix while the others are opened" with scenarios {
   with_server(() => {
     set_up(["open hold effect mono 0", "open host voice mono 2", "open music background mono 1"])
     set_up(["duck 0.25 300 960 14400 24000"])
-    expect send("end hold 0\n") == "audio 0 4 0 (0,0)\nok\n"
+    expect send("end hold 0\n") == audio(0, [0]) + "ok\n"
   })
 }
 
@@ -151,10 +89,10 @@ test "mono and stereo tracks are summed position by position" with scenarios {
   with_server(() => {
     set_up(["open a effect mono 0", "open b effect stereo 1"])
     expect send(samples("b", 1, [10, -20, 30, -40, 50, -60])) == "ok\n"
-    expect send(samples("a", 0, [1, 2])) == "audio 0 8 0 (1,1) (12,-18)\nok\n"
+    expect send(samples("a", 0, [1, 2])) == stereo_audio(0, [(1, 1), (12, -18)]) + "ok\n"
     set_up(["end b 4"])
-    expect send(samples("a", 2, [3])) == "audio 2 4 0 (33,-37)\nok\n"
-    expect send("end a 3\n") == "audio 3 4 0 (50,-60)\nok\n"
+    expect send(samples("a", 2, [3])) == stereo_audio(2, [(33, -37)]) + "ok\n"
+    expect send("end a 3\n") == stereo_audio(3, [(50, -60)]) + "ok\n"
     expect_last_reply("finish\n", "done 4 0\n")
   })
 }
@@ -164,7 +102,7 @@ test "silence between two blocks keeps them apart" with scenarios {
     set_up(["open a effect mono 0", "open b effect mono 0"])
     expect send(concat([samples("a", 0, [7]), "silence a 1 2\n", samples("a", 3, [9])]))
       == "ok\nok\nok\n"
-    expect send("end b 0\n") == "audio 0 16 0 (7,7) (0,0) (0,0) (9,9)\nok\n"
+    expect send("end b 0\n") == audio(0, [7, 0, 0, 9]) + "ok\n"
   })
 }
 
@@ -172,8 +110,8 @@ test "overloud sums are clamped and counted, and those that just fit aren't" wit
   with_server(() => {
     set_up(["open a effect mono 0", "open b effect stereo 0"])
     expect send(samples("a", 0, [32767, -32768, 30000])) == "ok\n"
-    expect send(samples("b", 0, [0, 1, -1, 0])) == "audio 0 8 2 (32767,32767) (-32768,-32768)\nok\n"
-    expect send(samples("b", 2, [30000, 30000])) == "audio 2 4 2 (32767,32767)\nok\n"
+    expect send(samples("b", 0, [0, 1, -1, 0])) == audio(0, [32767, -32768], clamped: 2) + "ok\n"
+    expect send(samples("b", 2, [30000, 30000])) == audio(2, [32767], clamped: 2) + "ok\n"
     set_up(["end a 3", "end b 3"])
     expect_last_reply("finish\n", "done 3 4\n")
   })
@@ -185,7 +123,7 @@ test "a refused block's bytes aren't taken for commands" with scenarios {
     expect send("samples b 0 8\nend a 0\n") == "error no-such-track\n"
     expect send("samples a 1 8\nend a 0\n") == "error out-of-order 0\n"
     expect send("samples a 0 10\nend a 0\n\n\n") == "error partial-frame\n"
-    expect send(samples("a", 0, [1, 2])) == "audio 0 4 0 (1,2)\nok\n"
+    expect send(samples("a", 0, [1, 2])) == stereo_audio(0, [(1, 2)]) + "ok\n"
   })
 }
 
@@ -193,7 +131,7 @@ test "a block may arrive a byte at a time" with scenarios {
   with_server(() => {
     set_up(["open a effect mono 0"])
     expect samples("a", 0, [-2, 10]).map(byte => send([byte])).join("")
-      == "audio 0 8 0 (-2,-2) (10,10)\nok\n"
+      == audio(0, [-2, 10]) + "ok\n"
   })
 }
 
@@ -202,7 +140,7 @@ test "an ended track keeps its place until it has been mixed" with scenarios {
     set_up(["open slow effect mono 0"])
     for _ in 0..31 { set_up(["open clip effect mono 1", "end clip 1"]) }
     expect send("open clip effect mono 1\n") == "error too-many-tracks\n"
-    expect send("silence slow 0 1\nopen clip effect mono 1\n") == "audio 0 4 0 (0,0)\nok\nok\n"
+    expect send("silence slow 0 1\nopen clip effect mono 1\n") == audio(0, [0]) + "ok\nok\n"
   })
 }
 
@@ -211,9 +149,8 @@ test "an ended track keeps its place until it has been mixed" with scenarios {
 test "volumes and fades land on exact samples, across blocks" with scenarios {
   with_server(() => {
     set_up(["open a effect mono 0", "fade a 2 4 0", "volume a 1 2"])
-    expect send(samples("a", 0, [100; 4]))
-      == "audio 0 16 0 (100,100) (200,200) (200,200) (150,150)\nok\n"
-    expect send(samples("a", 4, [100; 3])) == "audio 4 12 0 (100,100) (50,50) (0,0)\nok\n"
+    expect send(samples("a", 0, [100; 4])) == audio(0, [100, 200, 200, 150]) + "ok\n"
+    expect send(samples("a", 4, [100; 3])) == audio(4, [100, 50, 0]) + "ok\n"
   })
 }
 
@@ -245,10 +182,10 @@ test "an instruction applies to samples that are waiting, but not to those alrea
   with_server(() => {
     set_up(["open a effect mono 0", "open b effect mono 0"])
     expect send(samples("a", 0, [100, 100])) == "ok\n"
-    expect send("silence b 0 1\n") == "audio 0 4 0 (100,100)\nok\n"
+    expect send("silence b 0 1\n") == audio(0, [100]) + "ok\n"
     expect send("fade a 0 5 0\n") == "error late 1\n"
     set_up(["volume a 1 0.25"])
-    expect send("silence b 1 1\n") == "audio 1 4 0 (25,25)\nok\n"
+    expect send("silence b 1 1\n") == audio(1, [25]) + "ok\n"
   })
 }
 
@@ -256,7 +193,7 @@ test "a pan turns down the far side, from an exact sample" with scenarios {
   with_server(() => {
     set_up(["open a effect stereo 0", "pan a 1 -1", "pan a 2 0.25", "volume a 3 0.5"])
     expect send(samples("a", 0, [80, 40, 80, 40, 80, 40, 80, 40]))
-      == "audio 0 16 0 (80,40) (80,0) (60,40) (30,20)\nok\n"
+      == stereo_audio(0, [(80, 40), (80, 0), (60, 40), (30, 20)]) + "ok\n"
     expect send("pan a 3 0\n") == "error late 4\n"
   })
 }
@@ -266,8 +203,7 @@ test "only the final sum is rounded or clamped" with scenarios {
     set_up(["open a effect mono 0", "open b effect mono 0", "volume a 0 0.5", "volume b 0 0.5"])
     set_up(["volume a 3 4", "volume b 3 4"])
     expect send(samples("a", 0, [1, 1, -1, 30000])) == "ok\n"
-    expect send(samples("b", 0, [1, 0, 0, -29000]))
-      == "audio 0 16 0 (1,1) (1,1) (-1,-1) (4000,4000)\nok\n"
+    expect send(samples("b", 0, [1, 0, 0, -29000])) == audio(0, [1, 1, -1, 4000]) + "ok\n"
   })
 }
 
@@ -286,7 +222,8 @@ test "a level is rounded as it's written, with halves away from zero" with scena
   with_server(() => {
     set_up(["open a effect mono 0", "volume a 0 0.0000495", "volume a 1 0.00004949999999999999"])
     set_up(["volume a 2 1", "pan a 2 -0.9999505", "pan a 3 -0.9999504"])
-    expect send(samples("a", 0, [10100; 4])) == "audio 0 16 0 (1,1) (0,0) (10100,0) (10100,1)\nok\n"
+    expect send(samples("a", 0, [10100; 4]))
+      == stereo_audio(0, [(1, 1), (0, 0), (10100, 0), (10100, 1)]) + "ok\n"
     expect_last_reply("end a 4\nfinish\n", "ok\ndone 4 0\n")
   })
 }
@@ -323,8 +260,9 @@ test "the background dips under a voice and comes back, and an effect doesn't" w
     set_up(["open bell effect mono 0", "pan host 0 1", "pan bell 0 1", "pan bed 0 -1"])
     expect send(concat([samples("bed", 0, [100; 12]), samples("bell", 0, [1000; 6])])) == "ok\nok\n"
     expect send(samples("host", 0, [5, 6, -6]))
-      == "audio 0 12 0 (100,1005) (60,1006) (20,994)\nok\n"
-    expect send("silence host 3 3\n") == "audio 3 12 0 (20,1000) (60,1000) (100,1000)\nok\n"
+      == stereo_audio(0, [(100, 1005), (60, 1006), (20, 994)]) + "ok\n"
+    expect send("silence host 3 3\n")
+      == stereo_audio(3, [(20, 1000), (60, 1000), (100, 1000)]) + "ok\n"
     expect send("duck 1 0 1 0 1\n") == "error late 6\n"
   })
 }
@@ -344,7 +282,7 @@ test "a muted voice causes no dip, and two that cancel out still do" with scenar
     set_up(["duck 0.5 0 1 0 1", "open a voice mono 0", "open b voice mono 0"])
     set_up(["open bed background mono 0", "volume a 0 0", "volume a 1 1"])
     expect send(concat([samples("a", 0, [900, 900]), samples("b", 0, [0, -900])])) == "ok\nok\n"
-    expect send(samples("bed", 0, [100, 100])) == "audio 0 8 0 (100,100) (50,50)\nok\n"
+    expect send(samples("bed", 0, [100, 100])) == audio(0, [100, 50]) + "ok\n"
   })
 }
 
@@ -377,17 +315,11 @@ test "the loudest possible mix is clamped on the right side of zero" with scenar
   with_server(() => {
     for i in 0..32 { set_up(["open t{i} background mono 0", "volume t{i} 0 4"]) }
     for i in 1..32 { expect send(samples("t{i}", 0, [-32768, 32767])) == "ok\n" }
-    expect send(samples("t0", 0, [-32768, 32767]))
-      == "audio 0 8 4 (-32768,-32768) (32767,32767)\nok\n"
+    expect send(samples("t0", 0, [-32768, 32767])) == audio(0, [-32768, 32767], clamped: 4) + "ok\n"
   })
 }
 
 // ## Dipping early
-
-// How `readable` shows a block with no clamping, and with both sides the same.
-fn audio(position: Int, values: [Int]) -> Text {
-  "audio {position} {4 * values.size} 0{values.map(value => " ({value},{value})").join("")}\n"
-}
 
 test "the background dips before a voice, and `finish` returns what was held back" with scenarios {
   with_server(() => {
@@ -416,7 +348,7 @@ test "a mix that's shorter than its look-ahead all comes with `finish`" with sce
     expect send(samples("a", 0, [1, 30000])) == "ok\n"
     expect send("duck 0.5 300 1 0 1\n") == "error late 2\n"
     set_up(["end a 2"])
-    expect_last_reply("finish\n", "audio 0 8 2 (2,2) (32767,32767)\ndone 2 2\n")
+    expect_last_reply("finish\n", audio(0, [2, 32767], clamped: 2) + "done 2 2\n")
   })
 }
 
@@ -441,12 +373,13 @@ test "a limit turns both sides down around a peak" with scenarios {
       values.extend([if at == 4 { 20000 } else { 8000 }, -4000])
     }
 
-    expect send(samples("a", 0, values))
-      == "audio 0 24 0{" (8000,-4000)".repeat(3)} (6000,-3000) (10000,-2000) (5000,-2500)\nok\n"
+    frames = List.filled(3, (8000, -4000)) + [(6000, -3000), (10000, -2000), (5000, -2500)]
+    expect send(samples("a", 0, values)) == stereo_audio(0, frames) + "ok\n"
     set_up(["end a 10"])
     expect_last_reply(
       "finish\n",
-      "audio 6 16 0 (6000,-3000) (7000,-3500) (8000,-4000) (8000,-4000)\ndone 10 0 5 20000\n",
+      stereo_audio(6, [(6000, -3000), (7000, -3500), (8000, -4000), (8000, -4000)])
+        + "done 10 0 5 20000\n",
     )
   })
 }
@@ -572,7 +505,7 @@ test "an overloud sample that's dropped isn't counted as clamped" with scenarios
     set_up(["open a effect mono 0", "open b effect mono 0", "volume a 0 2", "pan a 0 1"])
     expect send(samples("a", 0, [30000, 30000])) == "ok\n"
     set_up(["cut a 1"])
-    expect send("end b 0\n") == "audio 0 4 1 (0,32767)\nok\n"
+    expect send("end b 0\n") == stereo_audio(0, [(0, 32767)], clamped: 1) + "ok\n"
     expect_last_reply("finish\n", "done 1 1\n")
   })
 }
@@ -744,9 +677,9 @@ test "a track that runs too far ahead waits until the position that it's told" w
     expect send(samples("fast", 262146, [4])) == "error out-of-order 262144\n"
     expect send("end fast 262147\n") == "error out-of-order 262144\n"
 
-    expect send("silence slow 0 1\n") == "audio 0 4 0 (0,0)\nok\n"
+    expect send("silence slow 0 1\n") == audio(0, [0]) + "ok\n"
     expect send(block) == "wait 2\n"
-    expect send("silence slow 1 1\n") == "audio 1 4 0 (0,0)\nok\n"
+    expect send("silence slow 1 1\n") == audio(1, [0]) + "ok\n"
     expect send(block) == "ok\n"
   })
 }
@@ -781,7 +714,7 @@ test "callers that mix at the same time never hear each other" with scenarios {
       send_on("caller-{i}", samples("a", 0, [i16(i)]))
     }))
 
-    for i, reply in replies { expect reply == "audio 0 4 0 ({i},{i})\nok\n" }
+    for i, reply in replies { expect reply == audio(0, [i]) + "ok\n" }
   })
 }
 
@@ -838,7 +771,7 @@ test "a caller may stall for most of a minute in the middle of a block" with sce
   with_server(() => {
     expect send("open a effect mono 0\nsamples a 0 2\nx") == "ok\n"
     wait(55s)
-    expect send([0]) == "audio 0 4 0 (120,120)\nok\n"
+    expect send([0]) == audio(0, [120]) + "ok\n"
   })
 }
 
