@@ -5,7 +5,7 @@ import ./scenes/caller {
   audio, expect_last_reply, left_side_after, samples, send, send_on, set_up, stereo_audio,
 }
 
-fn with_server(scenario: fn()) {
+pub fn with_server(scenario: fn()) {
   scenarios.run(main, settings: ["--listen", "127.0.0.1:8090"], scenario)
 }
 
@@ -85,38 +85,6 @@ test "the longest names are told apart by their last character or its case" with
 
 // ## Samples
 
-test "mono and stereo tracks are summed position by position" with scenarios {
-  with_server(() => {
-    set_up(["open a effect mono 0", "open b effect stereo 1"])
-    expect send(samples("b", 1, [10, -20, 30, -40, 50, -60])) == "ok\n"
-    expect send(samples("a", 0, [1, 2])) == stereo_audio(0, [(1, 1), (12, -18)]) + "ok\n"
-    set_up(["end b 4"])
-    expect send(samples("a", 2, [3])) == stereo_audio(2, [(33, -37)]) + "ok\n"
-    expect send("end a 3\n") == stereo_audio(3, [(50, -60)]) + "ok\n"
-    expect_last_reply("finish\n", "done 4 0\n")
-  })
-}
-
-test "silence between two blocks keeps them apart" with scenarios {
-  with_server(() => {
-    set_up(["open a effect mono 0", "open b effect mono 0"])
-    expect send(concat([samples("a", 0, [7]), "silence a 1 2\n", samples("a", 3, [9])]))
-      == "ok\nok\nok\n"
-    expect send("end b 0\n") == audio(0, [7, 0, 0, 9]) + "ok\n"
-  })
-}
-
-test "overloud sums are clamped and counted, and those that just fit aren't" with scenarios {
-  with_server(() => {
-    set_up(["open a effect mono 0", "open b effect stereo 0"])
-    expect send(samples("a", 0, [32767, -32768, 30000])) == "ok\n"
-    expect send(samples("b", 0, [0, 1, -1, 0])) == audio(0, [32767, -32768], clamped: 2) + "ok\n"
-    expect send(samples("b", 2, [30000, 30000])) == audio(2, [32767], clamped: 2) + "ok\n"
-    set_up(["end a 3", "end b 3"])
-    expect_last_reply("finish\n", "done 3 4\n")
-  })
-}
-
 test "a refused block's bytes aren't taken for commands" with scenarios {
   with_server(() => {
     set_up(["open a effect stereo 0"])
@@ -146,27 +114,6 @@ test "an ended track keeps its place until it has been mixed" with scenarios {
 
 // ## Instructions
 
-test "volumes and fades land on exact samples, across blocks" with scenarios {
-  with_server(() => {
-    set_up(["open a effect mono 0", "fade a 2 4 0", "volume a 1 2"])
-    expect send(samples("a", 0, [100; 4])) == audio(0, [100, 200, 200, 150]) + "ok\n"
-    expect send(samples("a", 4, [100; 3])) == audio(4, [100, 50, 0]) + "ok\n"
-  })
-}
-
-test "a fade of two and a half seconds is straight from end to end" with scenarios {
-  with_server(() => {
-    set_up(["open a effect mono 0", "fade a 100 120000 0"])
-    left = left_side_after(samples("a", 0, List.filled(120_200, i16(30_000))), 0)
-    expect left.size == 120_200
-    for position, sample in left {
-      // The line falls by a quarter of a sample in each frame, and is then rounded.
-      frames_left = (120_100 - position).clamp(0, 120_000)
-      expect (4 * sample - frames_left).abs() <= 2
-    }
-  })
-}
-
 test "a track has room for 4,096 pending volumes, and as many pans" with scenarios {
   with_server(() => {
     set_up(["open a effect mono 0"])
@@ -177,65 +124,7 @@ test "a track has room for 4,096 pending volumes, and as many pans" with scenari
   })
 }
 
-test "an instruction applies to samples that are waiting, but not to those already mixed"
-    with scenarios {
-  with_server(() => {
-    set_up(["open a effect mono 0", "open b effect mono 0"])
-    expect send(samples("a", 0, [100, 100])) == "ok\n"
-    expect send("silence b 0 1\n") == audio(0, [100]) + "ok\n"
-    expect send("fade a 0 5 0\n") == "error late 1\n"
-    set_up(["volume a 1 0.25"])
-    expect send("silence b 1 1\n") == audio(1, [25]) + "ok\n"
-  })
-}
-
-test "a pan turns down the far side, from an exact sample" with scenarios {
-  with_server(() => {
-    set_up(["open a effect stereo 0", "pan a 1 -1", "pan a 2 0.25", "volume a 3 0.5"])
-    expect send(samples("a", 0, [80, 40, 80, 40, 80, 40, 80, 40]))
-      == stereo_audio(0, [(80, 40), (80, 0), (60, 40), (30, 20)]) + "ok\n"
-    expect send("pan a 3 0\n") == "error late 4\n"
-  })
-}
-
-test "only the final sum is rounded or clamped" with scenarios {
-  with_server(() => {
-    set_up(["open a effect mono 0", "open b effect mono 0", "volume a 0 0.5", "volume b 0 0.5"])
-    set_up(["volume a 3 4", "volume b 3 4"])
-    expect send(samples("a", 0, [1, 1, -1, 30000])) == "ok\n"
-    expect send(samples("b", 0, [1, 0, 0, -29000])) == audio(0, [1, 1, -1, 4000]) + "ok\n"
-  })
-}
-
 // ## Levels with many digits
-
-test "levels are taken as a float prints them" with scenarios {
-  with_server(() => {
-    set_up(["open a effect mono 0", "volume a 0 0.7079457843841379"])
-    set_up(["volume a 1 0.30000000000000004", "fade a 2 2 6.123233995736766e-17"])
-    expect send(samples("a", 0, [10000; 5])) == audio(0, [7079, 3000, 3000, 1500, 0]) + "ok\n"
-    expect_last_reply("end a 5\nfinish\n", "ok\ndone 5 0\n")
-  })
-}
-
-test "a level is rounded as it's written, with halves away from zero" with scenarios {
-  with_server(() => {
-    set_up(["open a effect mono 0", "volume a 0 0.0000495", "volume a 1 0.00004949999999999999"])
-    set_up(["volume a 2 1", "pan a 2 -0.9999505", "pan a 3 -0.9999504"])
-    expect send(samples("a", 0, [10100; 4]))
-      == stereo_audio(0, [(1, 1), (0, 0), (10100, 0), (10100, 1)]) + "ok\n"
-    expect_last_reply("end a 4\nfinish\n", "ok\ndone 4 0\n")
-  })
-}
-
-test "a dip's level may have many digits" with scenarios {
-  with_server(() => {
-    set_up(["duck 0.251188643150958 300 1 0 1"])
-    set_up(["open bed background mono 0", "open host voice mono 0"])
-    expect send(samples("bed", 0, [10000, 10000])) == "ok\n"
-    expect send(samples("host", 0, [1000, 0])) == audio(0, [3512, 10000]) + "ok\n"
-  })
-}
 
 test "a level's range is checked after it's rounded" with scenarios {
   line = each(
@@ -308,14 +197,6 @@ test "with no settings, a voice over 300 holds the dip for 14,400 frames, and it
     expect left_side_after("silence host 962 14400\n", 962) == List.filled(14_400, 8000)
     expect left_side_after("silence host 15362 24001\n", 15_362)
       == List.filled_by(24_001, i => min(8001 + i, 32_000))
-  })
-}
-
-test "the loudest possible mix is clamped on the right side of zero" with scenarios {
-  with_server(() => {
-    for i in 0..32 { set_up(["open t{i} background mono 0", "volume t{i} 0 4"]) }
-    for i in 1..32 { expect send(samples("t{i}", 0, [-32768, 32767])) == "ok\n" }
-    expect send(samples("t0", 0, [-32768, 32767])) == audio(0, [-32768, 32767], clamped: 4) + "ok\n"
   })
 }
 
