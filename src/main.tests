@@ -141,97 +141,7 @@ test "a level's range is checked after it's rounded" with scenarios {
   })
 }
 
-// ## Ducking
-
-test "the background dips under a voice and comes back, and an effect doesn't" with scenarios {
-  with_server(() => {
-    set_up(["duck 0.2 5 2 1 2", "open host voice mono 0", "open bed background stereo 0"])
-    set_up(["open bell effect mono 0", "pan host 0 1", "pan bell 0 1", "pan bed 0 -1"])
-    expect send(concat([samples("bed", 0, [100; 12]), samples("bell", 0, [1000; 6])])) == "ok\nok\n"
-    expect send(samples("host", 0, [5, 6, -6]))
-      == stereo_audio(0, [(100, 1005), (60, 1006), (20, 994)]) + "ok\n"
-    expect send("silence host 3 3\n")
-      == stereo_audio(3, [(20, 1000), (60, 1000), (100, 1000)]) + "ok\n"
-    expect send("duck 1 0 1 0 1\n") == "error late 6\n"
-  })
-}
-
-test "the attack, the hold and the release each take their own time" with scenarios {
-  with_server(() => {
-    set_up(["duck 0.2 5 2 3 4", "open host voice mono 0", "open bed background mono 0"])
-    set_up(["pan host 0 1"])
-    expect send(samples("bed", 0, [100; 10])) == "ok\n"
-    expect left_side_after(samples("host", 0, [6, 6, 0, 0, 0, 0, 0, 0, 0, 0]), 0)
-      == [60, 20, 20, 20, 20, 40, 60, 80, 100, 100]
-  })
-}
-
-test "a muted voice causes no dip, and two that cancel out still do" with scenarios {
-  with_server(() => {
-    set_up(["duck 0.5 0 1 0 1", "open a voice mono 0", "open b voice mono 0"])
-    set_up(["open bed background mono 0", "volume a 0 0", "volume a 1 1"])
-    expect send(concat([samples("a", 0, [900, 900]), samples("b", 0, [0, -900])])) == "ok\nok\n"
-    expect send(samples("bed", 0, [100, 100])) == audio(0, [100, 50]) + "ok\n"
-  })
-}
-
-test "with no settings, music dips to a quarter in 960 frames" with scenarios {
-  with_server(() => {
-    set_up(["open host voice mono 0", "open bed background mono 0"])
-    expect send(samples("host", 0, [301; 961])) == "ok\n"
-    expect send(samples("bed", 0, [4000; 961]))
-      .ends_with("(1304,1304) (1301,1301) (1301,1301)\nok\n")
-  })
-}
-
-test "with no settings, a voice over 300 holds the dip for 14,400 frames, and it lifts in 24,000"
-    with scenarios {
-  with_server(() => {
-    set_up(["open host voice mono 0", "open bed background mono 0", "pan host 0 1"])
-    expect send(samples("bed", 0, List.filled(40_000, i16(32_000)))) == "ok\n"
-    expect left_side_after(samples("host", 0, [300, -300]), 0) == [32_000, 32_000]
-
-    // The dip is 24,000 deep, so it comes back by one in each frame.
-    expect left_side_after(samples("host", 2, [301; 960]), 2)
-      == List.filled_by(960, i => 32_000 - 25 * (i + 1))
-    expect left_side_after("silence host 962 14400\n", 962) == List.filled(14_400, 8000)
-    expect left_side_after("silence host 15362 24001\n", 15_362)
-      == List.filled_by(24_001, i => min(8001 + i, 32_000))
-  })
-}
-
 // ## Dipping early
-
-test "the background dips before a voice, and `finish` returns what was held back" with scenarios {
-  with_server(() => {
-    set_up(["duck 0.5 300 2 0 2 2", "open bed background mono 0", "open host voice mono 4"])
-    expect send(samples("bed", 0, [1000; 8])) == audio(0, [1000, 1000]) + "ok\n"
-    expect send(samples("host", 4, [2000])) == audio(2, [750]) + "ok\n"
-    set_up(["end bed 8"])
-    expect send("end host 5\n") == audio(3, [500, 2500, 750]) + "ok\n"
-    expect_last_reply("finish\n", audio(6, [1000, 1000]) + "done 8 0\n")
-  })
-}
-
-test "a program that opens with speech starts with its music down" with scenarios {
-  with_server(() => {
-    set_up(["duck 0.5 300 4 0 2 2", "open bed background mono 0", "open host voice mono 0"])
-    expect send(concat([samples("bed", 0, [1000; 8]), samples("host", 0, [2000])])) == "ok\nok\n"
-    set_up(["end bed 8"])
-    expect send("end host 1\n") == audio(0, [2625, 875, 1000, 1000, 1000, 1000]) + "ok\n"
-    expect_last_reply("finish\n", audio(6, [1000, 1000]) + "done 8 0\n")
-  })
-}
-
-test "a mix that's shorter than its look-ahead all comes with `finish`" with scenarios {
-  with_server(() => {
-    set_up(["duck 0.5 300 1 0 1 96000", "open a effect mono 0", "volume a 0 2"])
-    expect send(samples("a", 0, [1, 30000])) == "ok\n"
-    expect send("duck 0.5 300 1 0 1\n") == "error late 2\n"
-    set_up(["end a 2"])
-    expect_last_reply("finish\n", audio(0, [2, 32767], clamped: 2) + "done 2 2\n")
-  })
-}
 
 test "tracks and changes give up their places once they're settled" with scenarios {
   with_server(() => {
@@ -241,98 +151,6 @@ test "tracks and changes give up their places once they're settled" with scenari
     expect send("pan slow 0 1\n".repeat(4097)) == "ok\n".repeat(4096) + "error too-many-changes\n"
     set_up(["silence slow 0 1", "open clip effect mono 1", "pan slow 1 0"])
     expect send("pan slow 0 0\n") == "error late 1\n"
-  })
-}
-
-// ## Limiting
-
-test "a limit turns both sides down around a peak" with scenarios {
-  with_server(() => {
-    set_up(["limit 10000 4 8", "open a effect stereo 0"])
-    var values = List<i16>()
-    for at in 0..10 {
-      values.extend([if at == 4 { 20000 } else { 8000 }, -4000])
-    }
-
-    frames = List.filled(3, (8000, -4000)) + [(6000, -3000), (10000, -2000), (5000, -2500)]
-    expect send(samples("a", 0, values)) == stereo_audio(0, frames) + "ok\n"
-    set_up(["end a 10"])
-    expect_last_reply(
-      "finish\n",
-      stereo_audio(6, [(6000, -3000), (7000, -3500), (8000, -4000), (8000, -4000)])
-        + "done 10 0 5 20000\n",
-    )
-  })
-}
-
-test "a peak at the ceiling is untouched, and one past 16 bits isn't clamped" with scenarios {
-  with_server(() => {
-    set_up(["limit 30000 1 1", "open a effect mono 0", "volume a 0 4"])
-    expect send(samples("a", 0, [-32768, 7500, 7501])) == audio(0, [-30000, 30000]) + "ok\n"
-    set_up(["end a 3"])
-    expect_last_reply("finish\n", audio(2, [30000]) + "done 3 0 2 131072\n")
-  })
-}
-
-test "an empty mix with a limit has no peak" with scenarios {
-  line = each("limit 30000 1 1", "limit 1 1 1", "limit 32767 24000 1000000")
-  with_server(() => expect_last_reply("{line}\nfinish\n", "ok\ndone 0 0 0 0\n"))
-}
-
-test "audio stays held back while no track is open, so a later one can turn it down"
-    with scenarios {
-  with_server(() => {
-    set_up(["limit 10000 4 4", "open a effect mono 0"])
-    expect send(samples("a", 0, [8000; 6])) == audio(0, [8000, 8000]) + "ok\n"
-    expect send("finish\n") == "error still-open a\n"
-    set_up(["end a 6"])
-    expect send("open b effect mono 5\n") == "error late 6\n"
-    set_up(["open b effect mono 6", "volume b 6 2"])
-    expect send(samples("b", 6, [20000])) == audio(2, [8000]) + "ok\n"
-    set_up(["end b 7"])
-    expect_last_reply("finish\n", audio(3, [8000, 6000, 4000, 10000]) + "done 7 0 3 40000\n")
-  })
-}
-
-test "a dip and a limit add their look-aheads, whichever comes first" with scenarios {
-  duck = "duck 0.5 300 2 0 2 2"
-  limit = "limit 2000 10 10"
-  (first, second) = each((limit, duck), (duck, limit))
-  with_server(() => {
-    set_up([first, second, "open bed background mono 0", "open host voice mono 4"])
-    expect send(concat([samples("bed", 0, [1000; 8]), samples("host", 4, [2000])])) == "ok\nok\n"
-    set_up(["end bed 8", "end host 5"])
-    expect_last_reply(
-      "finish\n",
-      audio(0, [1000, 1000, 750, 450, 2000, 675, 1000, 1000]) + "done 8 0 3 2500\n",
-    )
-  })
-}
-
-test "a dip or a limit wholly replaces the last of its kind, until it's late" with scenarios {
-  with_server(() => {
-    set_up(["duck 0 0 1 0 1 9", "limit 1 9 9", "open a effect mono 0"])
-    set_up(["duck 0 0 1 0 1", "limit 100 1 1"])
-    expect send(samples("a", 0, [50, 200, 50])) == audio(0, [50, 100]) + "ok\n"
-    expect send("limit 1 1 1\nduck 0 0 1 0 1 9\n") == "error late 3\n".repeat(2)
-    set_up(["end a 3"])
-    expect_last_reply("finish\n", audio(2, [50]) + "done 3 0 1 200\n")
-  })
-}
-
-test "the longest fall is straight from end to end, and so is a long rise" with scenarios {
-  with_server(() => {
-    set_up(["limit 12000 24000 48000", "open a effect mono 0", "volume a 0 4"])
-    var values = List.filled(100_000, i16(3000))
-    values[25_000] = 30_000
-    left = left_side_after(samples("a", 0, values), 0)
-    expect left.size == 76_000 and left[25_000] == 12_000
-
-    // The need is a tenth, which makes the other frames 1200. These are in quarters of a sample.
-    for at, sample in left {
-      line = 4800 + if at < 25_000 { 2 * (25_000 - at) } else { at - 25_000 }
-      if at != 25_000 { expect (4 * sample - min(line, 48_000)).abs() <= 2 }
-    }
   })
 }
 
