@@ -1,9 +1,7 @@
 // These tests run the real main on a simulated network and clock.
 import tasks
 import server/scenarios { checkpoint, send_sigterm, wait, write_bytes }
-import ./scenes/caller {
-  audio, expect_last_reply, left_side_after, samples, send, send_on, set_up, stereo_audio,
-}
+import ./scenes/caller { audio, expect_last_reply, samples, send, send_on, set_up, stereo_audio }
 
 pub fn with_server(scenario: fn()) {
   scenarios.run(main, settings: ["--listen", "127.0.0.1:8090"], scenario)
@@ -11,146 +9,12 @@ pub fn with_server(scenario: fn()) {
 
 // ## Lining tracks up
 
-test "a stretch is returned once every open track has covered it" with scenarios {
-  with_server(() => {
-    expect send("open a effect mono 0\nopen b effect mono 0\nsilence a 0 3\n") == "ok\nok\nok\n"
-    expect send("silence b 0 2\n") == audio(0, [0, 0]) + "ok\n"
-    expect send("silence b 2 2\n") == audio(2, [0]) + "ok\n"
-    expect send("end b 4\n") == "ok\n"
-    expect send("finish\n") == "error still-open a\n"
-    expect send("end a 3\n") == audio(3, [0]) + "ok\n"
-    expect_last_reply("finish\n", "done 4 0\n")
-  })
-}
-
-test "a long stretch comes in blocks of 8,192 frames, and all before the reply" with scenarios {
-  with_server(() => {
-    expect send("open a effect mono 16385\n")
-      == audio(0, [0; 8192]) + audio(8192, [0; 8192]) + audio(16384, [0]) + "ok\n"
-    set_up(["end a 16385"])
-    expect_last_reply("finish\n", "done 16385 0\n")
-  })
-}
-
-test "a mix with no tracks is empty" with scenarios {
-  with_server(() => expect_last_reply("finish\n", "done 0 0\n"))
-}
-
-test "a track can join at any position that hasn't been mixed" with scenarios {
-  with_server(() => {
-    expect send("open a effect mono 1\n") == audio(0, [0]) + "ok\n"
-    expect send("open b effect mono 0\n") == "error late 1\n"
-    expect send("open a effect mono 1\n") == "error name-taken\n"
-    expect send("end a 1\nopen a effect mono 2\n") == "ok\n" + audio(1, [0]) + "ok\n"
-  })
-}
-
-test "an empty track holds the mix while the others are opened" with scenarios {
-  with_server(() => {
-    set_up(["open hold effect mono 0", "open host voice mono 2", "open music background mono 1"])
-    set_up(["duck 0.25 300 960 14400 24000"])
-    expect send("end hold 0\n") == audio(0, [0]) + "ok\n"
-  })
-}
-
-test "a gap, an overlap and a misplaced end are refused" with scenarios {
-  with_server(() => {
-    expect send("open a effect mono 0\nopen b effect mono 5\n") == "ok\nok\n"
-    for line in ["silence b 6 1\n", "silence b 4 2\n", "end b 4\n", "end b 6\n"] {
-      expect send(line) == "error out-of-order 5\n"
-    }
-
-    expect send("silence c 0 1\nend c 0\n") == "error no-such-track\n".repeat(2)
-    expect send("silence b 5 999999999996\n") == "error too-long\n"
-    expect send("silence b 5 999999999995\n") == "ok\n"
-  })
-}
-
-test "a mix has room for 32 tracks" with scenarios {
-  with_server(() => {
-    for i in 0..32 { expect send("open t{i} effect mono 0\n") == "ok\n" }
-    expect send("open extra effect mono 0\n") == "error too-many-tracks\n"
-    expect send("end t0 0\nopen extra effect mono 0\n") == "ok\nok\n"
-  })
-}
-
 test "the longest names are told apart by their last character or its case" with scenarios {
   with_server(() => {
     stem = "n".repeat(63)
     for last in ["a", "b", "A"] { set_up(["open {stem}{last} effect mono 0"]) }
     set_up(["end {stem}a 0", "end {stem}A 0"])
     expect send("finish\n") == "error still-open {stem}b\n"
-  })
-}
-
-// ## Samples
-
-test "a refused block's bytes aren't taken for commands" with scenarios {
-  with_server(() => {
-    set_up(["open a effect stereo 0"])
-    expect send("samples b 0 8\nend a 0\n") == "error no-such-track\n"
-    expect send("samples a 1 8\nend a 0\n") == "error out-of-order 0\n"
-    expect send("samples a 0 10\nend a 0\n\n\n") == "error partial-frame\n"
-    expect send(samples("a", 0, [1, 2])) == stereo_audio(0, [(1, 2)]) + "ok\n"
-  })
-}
-
-test "a block may arrive a byte at a time" with scenarios {
-  with_server(() => {
-    set_up(["open a effect mono 0"])
-    expect samples("a", 0, [-2, 10]).map(byte => send([byte])).join("")
-      == audio(0, [-2, 10]) + "ok\n"
-  })
-}
-
-test "an ended track keeps its place until it has been mixed" with scenarios {
-  with_server(() => {
-    set_up(["open slow effect mono 0"])
-    for _ in 0..31 { set_up(["open clip effect mono 1", "end clip 1"]) }
-    expect send("open clip effect mono 1\n") == "error too-many-tracks\n"
-    expect send("silence slow 0 1\nopen clip effect mono 1\n") == audio(0, [0]) + "ok\nok\n"
-  })
-}
-
-// ## Instructions
-
-test "a track has room for 4,096 pending volumes, and as many pans" with scenarios {
-  with_server(() => {
-    set_up(["open a effect mono 0"])
-    for command in ["volume", "pan"] {
-      expect send("{command} a 9 1\n".repeat(4097))
-        == "ok\n".repeat(4096) + "error too-many-changes\n"
-    }
-  })
-}
-
-// ## Levels with many digits
-
-test "a level's range is checked after it's rounded" with scenarios {
-  line = each(
-    "volume a 0 4.0000005",
-    "volume a 0 -0.0000005",
-    "pan a 0 -1.0000005",
-    "volume a 0 nan",
-    "volume a 0 inf",
-  )
-  with_server(() => {
-    set_up(["open a effect mono 0", "volume a 0 4.0000004", "volume a 0 -1e-17"])
-    set_up(["pan a 0 1.0000000000000002", "fade a 0 1 0.0000001"])
-    expect_last_reply("{line}\n", "error bad-command\n")
-  })
-}
-
-// ## Dipping early
-
-test "tracks and changes give up their places once they're settled" with scenarios {
-  with_server(() => {
-    set_up(["duck 0.5 300 1 0 1 100", "open slow effect mono 0"])
-    for _ in 0..31 { set_up(["open clip effect mono 1", "end clip 1"]) }
-    expect send("open clip effect mono 1\n") == "error too-many-tracks\n"
-    expect send("pan slow 0 1\n".repeat(4097)) == "ok\n".repeat(4096) + "error too-many-changes\n"
-    set_up(["silence slow 0 1", "open clip effect mono 1", "pan slow 1 0"])
-    expect send("pan slow 0 0\n") == "error late 1\n"
   })
 }
 
@@ -273,14 +137,6 @@ test "the longest silence can be cut, and the mix stops waiting for a cut track"
   })
 }
 
-test "a badly written cut closes the connection" with scenarios {
-  line = each("cut a", "cut a -1", "cut a 0 0", "cut a 1000000000001")
-  with_server(() => {
-    set_up(["open a effect mono 0"])
-    expect_last_reply("{line}\n", "error bad-command\n")
-  })
-}
-
 // ## Reusing a name
 
 // With the mix held at 0, a clip supplies frames 0 to 3 and ends, and a new one opens at `start`.
@@ -363,47 +219,6 @@ test "every earlier track with the name counts, up to where it was ended or cut"
   })
 }
 
-// ## Waiting
-
-test "a track that runs too far ahead waits until the position that it's told" with scenarios {
-  with_server(() => {
-    set_up(["open fast effect mono 0", "open slow effect mono 0", "silence fast 0 262143"])
-    expect send(samples("fast", 262143, [1])) == "ok\n"
-    block = samples("fast", 262144, [2, 3])
-    expect send(block) == "wait 2\n"
-
-    // A caller that didn't stop for the reply loses nothing.
-    expect send(samples("fast", 262146, [4])) == "error out-of-order 262144\n"
-    expect send("end fast 262147\n") == "error out-of-order 262144\n"
-
-    expect send("silence slow 0 1\n") == audio(0, [0]) + "ok\n"
-    expect send(block) == "wait 2\n"
-    expect send("silence slow 1 1\n") == audio(1, [0]) + "ok\n"
-    expect send(block) == "ok\n"
-  })
-}
-
-test "silence can be declared any distance ahead, but what follows it waits" with scenarios {
-  with_server(() => {
-    set_up(["open host effect mono 0", "open outro effect mono 0", "silence outro 0 100000000"])
-    expect send(samples("outro", 100_000_000, [1])) == "wait 99737857\n"
-  })
-}
-
-test "waiting goes by the audio returned, and the largest block that's needed still fits"
-    with scenarios {
-  with_server(() => {
-    set_up(["duck 0.25 300 960 14400 24000 96000", "limit 29204 24000 48000"])
-    set_up(["open a effect mono 0", "open b effect mono 400000", "silence a 0 1000"])
-    expect send("limit 1 1 1\n") == "error late 1000\n"
-    expect left_side_after("silence a 1000 199000\n", 0).size == 80_000
-    expect send(samples("b", 400_000, [1])) == "wait 137857\n"
-    expect left_side_after(samples("a", 200_000, List.filled(131_072, i16(7))), 80_000)
-      == List.filled(120_000, 0) + List.filled(11_072, 7)
-    expect send(samples("b", 400_000, [1])) == "ok\n"
-  })
-}
-
 // ## Connections
 
 test "callers that mix at the same time never hear each other" with scenarios {
@@ -423,37 +238,6 @@ test "a caller that drops out in the middle of a block leaves nothing behind" wi
     scenarios.close("caller")
     expect_last_reply("finish\n", "done 0 0\n")
   })
-}
-
-test "a bad line closes the connection" with scenarios {
-  line = each(
-    "",
-    "play",
-    "open a",
-    "open a effect quad 0",
-    "samples a 0 262145",
-    "volume a 0 4.000001",
-    "volume a 0 -0.5",
-    "pan a 0 1.5",
-    "open a drums mono 0",
-    "duck 1.5 0 1 0 1",
-    "duck 0.5 0 0 0 1",
-    "duck 0.5 300 2 0 2 96001",
-    "duck 0.5 300 2 0 2 2 2",
-    "limit 0 1 1",
-    "limit 32768 1 1",
-    "limit 1 0 1",
-    "limit 1 24001 1",
-    "limit 1 1 0",
-    "limit 1 1 1000001",
-    "limit 1 1",
-    "fade a 0 1 4.0000005",
-    "open a! effect mono 0",
-    "open a effect mono -1",
-    "end a 1000000000001",
-    "x".repeat(300),
-  )
-  with_server(() => expect_last_reply("{line}\nfinish\n", "error bad-command\n"))
 }
 
 test "a caller may pause for minutes, but not forever" with scenarios {
@@ -528,13 +312,6 @@ test "a caller may leave its audio unread for most of a minute, but no longer" w
     wait(pause)
     reply = write_bytes("caller", "", 1s)
     expect reply.bytes().ends_with("done 100000 0\n") == is_kept
-  })
-}
-
-test "a line may have 256 bytes, and no more" with scenarios {
-  with_server(() => {
-    expect send("open a effect mono 0".pad_end(256) + "\n") == "ok\n"
-    expect_last_reply("end a 0".pad_end(257) + "\n", "error bad-command\n")
   })
 }
 

@@ -35,7 +35,7 @@ test "a pan turns down the far side, from an exact sample" {
   })
 }
 
-test "an instruction applies to samples that are waiting, but not to those already mixed" {
+test "an instruction applies to samples that are waiting, but not to those that are settled" {
   with_server(() => {
     set_up(["open a effect mono 0", "open b effect mono 0"])
     expect send(samples("a", 0, [100, 100])) == "ok\n"
