@@ -37,6 +37,18 @@ test "a muted voice causes no dip, and two that cancel out still do" {
   })
 }
 
+test "a voice is measured after its volume and before its pan, and isn't rounded first" {
+  with_server(() => {
+    set_up(["duck 0 32768 1 0 1", "open bed background mono 0", "open host voice stereo 0"])
+    set_up(["pan host 0 -1", "volume host 1 1.000001"])
+    expect send(samples("bed", 0, [1000; 3])) == "ok\n"
+    expect send(samples("host", 0, [0, -32768, 0, -32768, 0, 32767]))
+      == audio(0, [1000, 0, 1000]) + "ok\n"
+    set_up(["end bed 3", "end host 3"])
+    expect_last_reply("finish\n", "done 3 0\n")
+  })
+}
+
 test "with no settings, music dips to a quarter in 960 frames" {
   with_server(() => {
     set_up(["open host voice mono 0", "open bed background mono 0"])

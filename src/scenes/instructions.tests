@@ -26,6 +26,16 @@ test "a fade of two and a half seconds is straight from end to end" {
   })
 }
 
+test "a fade may begin before its track does" {
+  with_server(() => {
+    set_up(["open hold effect mono 0", "open a effect mono 2", "fade a 0 4 0"])
+    expect send(samples("a", 2, [1000; 3])) == "ok\n"
+    set_up(["end a 5"])
+    expect send("end hold 0\n") == audio(0, [0, 0, 500, 250, 0]) + "ok\n"
+    expect_last_reply("finish\n", "done 5 0\n")
+  })
+}
+
 test "a pan turns down the far side, from an exact sample" {
   with_server(() => {
     set_up(["open a effect stereo 0", "pan a 1 -1", "pan a 2 0.25", "volume a 3 0.5"])

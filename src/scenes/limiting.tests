@@ -33,6 +33,17 @@ test "a peak at the ceiling is untouched, and one past 16 bits isn't clamped" {
   })
 }
 
+test "the gain moves through declared silence, which counts as limited" {
+  with_server(() => {
+    set_up(["limit 10000 4 4", "open a effect mono 0"])
+    expect send(samples("a", 0, [20000])) == "ok\n"
+    set_up(["silence a 1 2"])
+    expect send(samples("a", 3, [8000, 20000])) == audio(0, [10000]) + "ok\n"
+    set_up(["end a 5"])
+    expect_last_reply("finish\n", audio(1, [0, 0, 6000, 10000]) + "done 5 0 4 20000\n")
+  })
+}
+
 test "an empty mix with a limit has no peak" {
   line = each("limit 30000 1 1", "limit 1 1 1", "limit 32767 24000 1000000")
   with_server(() => expect_last_reply("{line}\nfinish\n", "ok\ndone 0 0 0 0\n"))

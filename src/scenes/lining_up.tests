@@ -59,3 +59,27 @@ test "a gap, an overlap and a misplaced end are refused" {
     expect send("silence b 5 999999999995\n") == "ok\n"
   })
 }
+
+test "`finish` names the track that has been open the longest" {
+  with_server(() => {
+    set_up(["open z effect mono 0", "open a effect mono 0", "open m effect mono 0"])
+    expect send("finish\n") == "error still-open z\n"
+    set_up(["end z 0", "open z effect mono 0"])
+    expect send("finish\n") == "error still-open a\n"
+    set_up(["cut a 0"])
+    expect send("finish\n") == "error still-open m\n"
+  })
+}
+
+test "a block is checked for its track, whole frames, order and length, before it has to wait" {
+  with_server(() => {
+    set_up(["open a effect mono 0", "open b effect stereo 400000"])
+    set_up(["samples a 0 0", "silence a 0 0"])
+    expect send("samples b 400000 0\n") == "wait 137856\n"
+    expect send("samples c 0 1\nx") == "error no-such-track\n"
+    expect send("samples b 5 2\nxx") == "error partial-frame\n"
+    expect send("samples b 5 4\nxxxx") == "error out-of-order 400000\n"
+    set_up(["silence b 400000 999999600000"])
+    expect send("samples b 1000000000000 4\nxxxx") == "error too-long\n"
+  })
+}

@@ -1,7 +1,7 @@
 // Which track a command goes to, and when it's refused because a name was reused.
 import server/scenarios
 import ../main { with_server }
-import ./caller { audio, expect_last_reply, samples, send, set_up }
+import ./caller { audio, expect_last_reply, samples, send, set_up, stereo_audio }
 
 with scenarios
 
@@ -15,6 +15,17 @@ test "the longest names are told apart by their last character or its case" {
 }
 
 // ## Reusing a name
+
+test "a track takes no channels, volume, fade or pan from the last with its name" {
+  with_server(() => {
+    set_up(["open a effect mono 0", "volume a 0 0.5", "pan a 0 1", "fade a 2 2 0"])
+    expect send(samples("a", 0, [1000])) == stereo_audio(0, [(0, 500)]) + "ok\n"
+    set_up(["end a 1", "open a effect stereo 1"])
+    expect send(samples("a", 1, [100, 200, 100, 200, 100, 200]))
+      == stereo_audio(1, [(100, 200); 3]) + "ok\n"
+    expect_last_reply("end a 4\nfinish\n", "ok\ndone 4 0\n")
+  })
+}
 
 // With the mix held at 0, a clip supplies frames 0 to 3 and ends, and a new one opens at `start`.
 fn reopen_clip_at(start: Int) {

@@ -23,6 +23,15 @@ test "a block may arrive a byte at a time" {
   })
 }
 
+test "a line may have extra spaces, tabs, leading zeros and a carriage return" {
+  with_server(() => {
+    set_up(["  open\ta  effect mono 000\r", "volume a 00 .5"])
+    expect send(samples("a", 0, [1000])) == audio(0, [500]) + "ok\n"
+    set_up(["end a 01\r"])
+    expect_last_reply("finish\r\n", "done 1 0\n")
+  })
+}
+
 // ## Bad lines
 
 test "a bad line closes the connection" {

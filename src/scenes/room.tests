@@ -22,6 +22,19 @@ test "an ended track keeps its place until it's settled" {
   })
 }
 
+test "a track that's cut before its start keeps its place until that end is settled" {
+  with_server(() => {
+    set_up(["open hold effect mono 0", "open t0 effect mono 100", "cut t0 2"])
+    for i in 1..=30 { set_up(["open t{i} effect mono 100", "cut t{i} 3"]) }
+    expect send("open x effect mono 5\n") == "error too-many-tracks\n"
+    expect send("silence hold 0 1\n") == audio(0, [0]) + "ok\n"
+    expect send("open x effect mono 5\n") == "error too-many-tracks\n"
+    expect send("silence hold 1 1\n") == audio(1, [0]) + "ok\n"
+    set_up(["open x effect mono 5"])
+    expect send("open y effect mono 5\n") == "error too-many-tracks\n"
+  })
+}
+
 test "a track has room for 4,096 pending volumes, and as many pans" {
   with_server(() => {
     set_up(["open a effect mono 0"])
