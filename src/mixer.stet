@@ -70,7 +70,7 @@ pub type Mixer {
       and @master.clamped == old @master.clamped
   }
 
-  claim every method except [end_track, cut_track] {
+  claim every method except [end_track, cut_track, retire] {
     @last_end == old @last_end and @past_ends == old @past_ends
   }
 
@@ -78,10 +78,10 @@ pub type Mixer {
   claim every method except [finish] { @is_finished == old @is_finished }
 
   // Only ending a track stops the mix from waiting for it.
-  claim every method except [end_track, cut_track] { @open.size >= old @open.size }
+  claim every method except [end_track, cut_track, retire] { @open.size >= old @open.size }
 
   // Only samples and silence move a track on.
-  claim every method except [add_frames, add_silence, end_track, cut_track] {
+  claim every method except [add_frames, add_silence, end_track, cut_track, retire] {
     every i, track in old @open {
       i < @open.size and @open[i].name == track.name and @open[i].covered == track.covered
     }
@@ -246,10 +246,7 @@ pub fn Mixer.end_track(edit self, name: Str, position: Position) {
 
   index = @index_of(name)
   @open[index].check_in_order(position)
-  track = @open.remove(index)
-  if position > @settled { @ended.push(track) }
-  @last_end = max(@last_end, position)
-  @past_ends = proof_only(@past_ends + [TrackEnd { name, position }])
+  @retire(index, position)
 }
 
 // Whether a cut leaves the settled stretch alone, or withdraws a track that has no part in it from
@@ -310,12 +307,19 @@ pub fn Mixer.cut_track(edit self, name: Str, position: Position) {
   has_begun = @open[index].start < @settled
   is_needed_for_length = @open.size == 1 and @last_end < @settled
   if has_begun or is_needed_for_length { @check_not_late(position) }
+  @retire(index, position)
+}
+
+// Ends an open track at `position`, and keeps it for as long as it has more to play.
+fn Mixer.retire(edit self, index: Size, position: Position) {
+  proved require index < @open.size and position <= @open[index].covered
+  proved require @open.size > 1 or max(@last_end, position) >= @settled
 
   var track = @open.remove(index)
   track.cut(position)
-  if position > @settled { @ended.push(track) }
+  @past_ends = proof_only(@past_ends + [TrackEnd { name: track.name, position }])
   @last_end = max(@last_end, position)
-  @past_ends = proof_only(@past_ends + [TrackEnd { name, position }])
+  if position > @settled { @ended.push(track) }
 }
 
 // Says that no more tracks will come, so that `mix_next` returns all the rest.
