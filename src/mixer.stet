@@ -1,12 +1,11 @@
 // One mix: its tracks, and how far it has got. Nothing here waits or uses a port.
 import ./bus { Bus, Input, Role }
 import ./ducking { Ducking }
-import ./envelope { PanChange, VolumeChange }
 import ./limiting { Limiting }
 import ./master { Master }
 import ./output { Block }
 import ./refusal { Refusal }
-import ./track { Channels, Track }
+import ./track { Channels, Instruction, Track }
 import ./units { Frame, FrameCount, Position, max_lead, max_position, max_tracks }
 
 part lemmas/mixer
@@ -344,49 +343,34 @@ pub fn Mixer.final_length(self) -> Position {
 
 // ## Instructions
 
-pub fn Mixer.change_volume(edit self, name: Str, change: VolumeChange) {
-  claim if succeeds { change.position >= @settled } else { identical(self, old self) }
+pub fn Mixer.add_instruction(edit self, name: Str, instruction: Instruction) {
+  spec position = match instruction {
+    :volume(change) => change.position
+    :pan(change) => change.position
+  }
+
+  claim if succeeds { position >= @settled } else { identical(self, old self) }
   claim @differs_only_in(name, old self)
   claim succeeds
-    == (change.position >= @settled
-      and not (old self).is_name_reused(name, change.position)
-      and any track in old @open { track.name == name and track.volume.has_room() })
-  claim (fails :name_reused) == (old self).is_name_reused(name, change.position)
-  claim if fails and (old self).is_open(name) and change.position >= @settled {
+    == (position >= @settled
+      and not (old self).is_name_reused(name, position)
+      and any track in old @open { track.name == name and track.has_room_for(instruction) })
+  claim (fails :name_reused) == (old self).is_name_reused(name, position)
+  claim if fails and (old self).is_open(name) and position >= @settled {
     fails :name_reused or fails :too_many_changes
   }
 
   claim every i, track in old @open {
-    if succeeds and track.name == name { @open[i].has_new_volume(change, track) }
+    if succeeds and track.name == name { @open[i].has_new_instruction(instruction, track) }
   }
 
   index = @index_of(name)
-  @check_not_late(change.position)
-  @check_name_not_reused(@open[index], change.position)
-  @open[index].change_volume(change)
+  @check_not_late(instruction.position())
+  @check_name_not_reused(@open[index], instruction.position())
+  @open[index].add_instruction(instruction)
 }
 
-pub fn Mixer.change_pan(edit self, name: Str, change: PanChange) {
-  claim if succeeds { change.position >= @settled } else { identical(self, old self) }
-  claim @differs_only_in(name, old self)
-  claim succeeds
-    == (change.position >= @settled
-      and not (old self).is_name_reused(name, change.position)
-      and any track in old @open { track.name == name and track.pan.has_room() })
-  claim (fails :name_reused) == (old self).is_name_reused(name, change.position)
-  claim if fails and (old self).is_open(name) and change.position >= @settled {
-    fails :name_reused or fails :too_many_changes
-  }
-
-  claim every i, track in old @open {
-    if succeeds and track.name == name { @open[i].has_new_pan(change, track) }
-  }
-
-  index = @index_of(name)
-  @check_not_late(change.position)
-  @check_name_not_reused(@open[index], change.position)
-  @open[index].change_pan(change)
-}
+// ## Settings
 
 // The settings are for the whole mix, so they're late once any of it is settled.
 pub fn Mixer.set_ducking(edit self, settings: Ducking) {

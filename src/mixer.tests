@@ -144,8 +144,10 @@ fn Trial.tell_mixer(edit self, name: Str, step: Step, at: Position) {
     :open(role, _) => @mixer.open_track(name, role, :stereo, at)
     :frames(_, frames, count) => @mixer.add_frames(name, at, frames[..count])
     :silence(_, length) => @mixer.add_silence(name, at, length)
-    :fade(_, length, target) => @mixer.change_volume(name, Change { position: at, length, target })
-    :pan(_, target) => @mixer.change_pan(name, Change { position: at, length: 0, target })
+    :fade(_, length, target) =>
+      @mixer.add_instruction(name, :volume(Change { position: at, length, target }))
+    :pan(_, target) =>
+      @mixer.add_instruction(name, :pan(Change { position: at, length: 0, target }))
     :end(_) => @mixer.end_track(name, at)
     :cut(..) => @mixer.cut_track(name, at)
   }

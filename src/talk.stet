@@ -54,8 +54,7 @@ pub fn handle_connection(edit connection: listener.Connection) {
   claim never uses Mixer.open_track except [run_command]
   claim never uses Mixer.add_frames except [run_command]
   claim never uses Mixer.add_silence except [run_command]
-  claim never uses Mixer.change_volume except [run_command]
-  claim never uses Mixer.change_pan except [run_command]
+  claim never uses Mixer.add_instruction except [run_command]
   claim never uses Mixer.set_ducking except [run_command]
   claim never uses Mixer.set_limiting except [run_command]
   claim never uses Mixer.end_track except [run_command]
@@ -106,8 +105,8 @@ fn run_command(edit mixer: Mixer, command: Command, payload: [u8]) {
           and frames == protocol.decode_frames(payload, (old mixer).channels_of(name))
       }
       :silence(name, position, length) => Mixer.add_silence(_, name, position, length) returned _
-      :volume(name, change) => Mixer.change_volume(_, name, change) returned _
-      :pan(name, change) => Mixer.change_pan(_, name, change) returned _
+      :volume(name, change) => Mixer.add_instruction(_, name, :volume(change)) returned _
+      :pan(name, change) => Mixer.add_instruction(_, name, :pan(change)) returned _
       :duck(settings) => Mixer.set_ducking(_, settings) returned _
       :limit(settings) => Mixer.set_limiting(_, settings) returned _
       :end(name, position) => Mixer.end_track(_, name, position) returned _
@@ -120,8 +119,7 @@ fn run_command(edit mixer: Mixer, command: Command, payload: [u8]) {
   claim Mixer.open_track.calls.size
       + Mixer.add_frames.calls.size
       + Mixer.add_silence.calls.size
-      + Mixer.change_volume.calls.size
-      + Mixer.change_pan.calls.size
+      + Mixer.add_instruction.calls.size
       + Mixer.set_ducking.calls.size
       + Mixer.set_limiting.calls.size
       + Mixer.end_track.calls.size
@@ -134,8 +132,8 @@ fn run_command(edit mixer: Mixer, command: Command, payload: [u8]) {
     :samples(name, position, _) =>
       mixer.add_frames(name, position, protocol.decode_frames(payload, mixer.channels_of(name)))
     :silence(name, position, length) => mixer.add_silence(name, position, length)
-    :volume(name, change) => mixer.change_volume(name, change)
-    :pan(name, change) => mixer.change_pan(name, change)
+    :volume(name, change) => mixer.add_instruction(name, :volume(change))
+    :pan(name, change) => mixer.add_instruction(name, :pan(change))
     :duck(settings) => mixer.set_ducking(settings)
     :limit(settings) => mixer.set_limiting(settings)
     :end(name, position) => mixer.end_track(name, position)

@@ -1,6 +1,6 @@
 // One track of a mix: what it has supplied that hasn't been played yet.
 import ./bus { Bus, Input, Role }
-import ./envelope { Change, Envelope, PanChange, VolumeChange }
+import ./envelope { Envelope, PanChange, VolumeChange }
 import ./refusal { Refusal }
 import ./units { Frame, FrameCount, Position, max_position, max_tracks, unity }
 
@@ -83,14 +83,21 @@ pub spec fn Track.is_cut_from(self, before: Track, end: Int) -> Bool {
     }
 }
 
-// Whether it's just like `before`, apart from one more volume or fade.
-pub spec fn Track.has_new_volume(self, change: Change, before: Track) -> Bool {
-  identical(self, Track { ..before, volume: @volume })
-    and @volume.is_changed_by(change, before.volume)
+// Whether it's just like `before`, apart from one more volume, fade or pan.
+pub spec fn Track.has_new_instruction(self, instruction: Instruction, before: Track) -> Bool {
+  match instruction {
+    :volume(change) => identical(self, Track { ..before, volume: @volume })
+      and @volume.is_changed_by(change, before.volume)
+    :pan(change) =>
+      identical(self, Track { ..before, pan: @pan }) and @pan.is_changed_by(change, before.pan)
+  }
 }
 
-pub spec fn Track.has_new_pan(self, change: Change, before: Track) -> Bool {
-  identical(self, Track { ..before, pan: @pan }) and @pan.is_changed_by(change, before.pan)
+pub spec fn Track.has_room_for(self, instruction: Instruction) -> Bool {
+  match instruction {
+    :volume(_) => @volume.has_room()
+    :pan(_) => @pan.has_room()
+  }
 }
 
 // Whether all the frames that are in memory lie between two positions.
@@ -154,18 +161,24 @@ pub fn Track.cut(edit self, position: Position) {
 
 // ## Instructions
 
-pub fn Track.change_volume(edit self, change: VolumeChange) {
-  proved require @can_play_from(change.position)
-  claim if succeeds { @has_new_volume(change, old self) }
+// A fade is a change of volume that has a length.
+pub type Instruction = volume(VolumeChange) | pan(PanChange)
 
-  @volume.schedule(change)
+pub fn Instruction.position(self) -> Position {
+  match self {
+    :volume(change) => change.position
+    :pan(change) => change.position
+  }
 }
 
-pub fn Track.change_pan(edit self, change: PanChange) {
-  proved require @can_play_from(change.position)
-  claim if succeeds { @has_new_pan(change, old self) }
+pub fn Track.add_instruction(edit self, instruction: Instruction) {
+  proved require @can_play_from(instruction.position())
+  claim if succeeds { @has_new_instruction(instruction, old self) }
 
-  @pan.schedule(change)
+  match instruction {
+    :volume(change) => @volume.schedule(change)
+    :pan(change) => @pan.schedule(change)
+  }
 }
 
 // ## Playing
