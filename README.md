@@ -182,12 +182,12 @@ connection. They assume that memory doesn't run out, and trust Stet's own librar
 each command does to a mix. That a connection keeps the same mix between commands is only tested.
 
 **Length and order**
-- Nothing is mixed until every open track has covered it.
+- Nothing is settled until every open track has covered it.
 - Before the next command is read, the mix is settled as far as the open track that's furthest
   behind. With no track open, it's settled to the furthest end of any track. The audio has been sent
   up to exactly EARLY + FALL frames before the settled position.
 - The audio is sent from position 0 with no gap and no repeat, in blocks of at most 8,192 frames.
-  Each block is sent just as it was mixed.
+  Each block is sent just as the mixer returned it.
 - `done` only comes once every track has ended. Its length is the furthest end, and is exactly the
   number of frames that have been sent. Its clamped count is the total of those blocks' counts.
 
@@ -203,8 +203,8 @@ each command does to a mix. That a connection keeps the same mix between command
 - `samples`, `silence`, `end` and each instruction change only the track that they name. Every other
   open track stays as it was, and an ended track still plays what it supplied.
 - A `cut` silences its track from POSITION on, and keeps the samples, volumes and pans before that.
-  Every other track stays as it was, and so does all that has been mixed. A cut is refused if it
-  would drop samples or declared silence that have been mixed.
+  Every other track stays as it was, and so does all that's settled. A cut is refused if it
+  would drop samples or declared silence that are settled.
 - A block that's in order is told to wait exactly when it's too far ahead, and never if it's the one
   that the mix needs. The position that it's told is the first at which it fits.
 

@@ -10,7 +10,7 @@ pub type Master {
   pub readonly summing: Summing,
   pub readonly limiter: Limiter?,
   pub readonly heard: Size = 0,         // How many buses have come in.
-  pub readonly returned: Position = 0,  // How many frames have gone out.
+  pub readonly returned: Position = 0,  // How many frames have been returned.
   pub readonly clamped: Size = 0,       // How many of their samples were clamped.
 }
   claim @heard == @summing.buses.size
@@ -41,7 +41,7 @@ pub fn Master.limiting(self) -> Limiting? { @limiter?.settings }
 // How many later frames have to be heard, before a frame is known.
 pub fn Master.look_ahead(self) -> Size { @ducking().early + (@limiting()?.fall else 0) }
 
-// Every frame that has gone out, before it was clamped.
+// Every frame that has been returned, before it was clamped.
 pub spec fn Master.output(self) -> [Sum] {
   if @limiter is some(limiter) { limiter.output } else { @summing.sums }
 }

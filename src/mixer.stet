@@ -1,4 +1,8 @@
 // One mix: its tracks, and how far it has got. Nothing here waits or uses a port.
+//
+// A frame is *settled* once every open track has covered it, and the tracks have played it into the
+// master. No command can reach it then, but it may be *held back* there until its dip and its gain
+// are known. After that it's *returned*.
 import ./bus { Bus, Input, Role }
 import ./ducking { Ducking }
 import ./limiting { Limiting }
@@ -16,7 +20,7 @@ pub type Mixer {
   // How far past the returned audio a track's samples may reach. Only tests make it shorter.
   pub readonly lead: FrameCount = max_lead,
 
-  pub readonly settled: Position = 0,  // All that comes before this has been mixed.
+  pub readonly settled: Position = 0,  // All that comes before this is settled.
   last_end: Position = 0,              // The furthest position at which a track has ended.
   open: List<Track> = [],
   ended: List<Track> = [],  // Those that end after `settled`, and so have more to play.
@@ -26,7 +30,7 @@ pub type Mixer {
   // Every track that has been ended or cut, however long ago.
   past_ends: ProofOnly<List<TrackEnd>> = proof_only([]),
 }
-  // Nothing has been mixed that an open track has yet to cover.
+  // Nothing is settled that an open track has yet to cover.
   claim every track in @open { @settled <= track.covered }
 
   // This keeps the sums from overflowing.
@@ -40,7 +44,7 @@ pub type Mixer {
   // The output doesn't run past the last track's end.
   claim if @open.is_empty() { @settled <= @last_end }
 
-  // An ended track only takes up a place until it has been mixed.
+  // An ended track only takes up a place until its end is settled.
   claim every track in @ended { @settled < track.covered }
 
   // From the settled position on, the ended tracks tell all that's needed about a name's past.
@@ -58,11 +62,11 @@ pub type Mixer {
   claim every track in @ended { track.holds_only(@settled, @settled + @lead) }
   claim every method { @lead == old @lead }
 
-  // No instruction begins before the mix gets to it.
+  // No instruction begins before the settled position gets to it.
   claim every track in @open { track.can_play_from(@settled) }
   claim every track in @ended { track.can_play_from(@settled) }
 
-  // Only mixing moves the output on, and only a track's end can change its length.
+  // Only `mix_next` settles or returns a frame, and only a track's end can change its length.
   claim every method except [mix_next] {
     @settled == old @settled
       and @master.returned == old @master.returned
@@ -273,7 +277,7 @@ pub fn Mixer.cut_track(edit self, name: Str, position: Position) {
     }
   }
 
-  // The other tracks stay just as they were, and so does all that has been mixed.
+  // The other tracks stay just as they were, and so does all that's settled.
   claim every i, track in old @open {
     if succeeds and track.name == name { identical(@open, (old @open).without(i)) }
   }
@@ -289,7 +293,7 @@ pub fn Mixer.cut_track(edit self, name: Str, position: Position) {
     }
   }
 
-  // Nothing that's dropped has been mixed already.
+  // Nothing that's dropped is settled.
   claim every track in old @open {
     if succeeds and track.name == name {
       every supplied in track.start..track.covered {
@@ -403,8 +407,8 @@ pub fn Mixer.set_limiting(edit self, settings: Limiting) {
 
 // ## Mixing
 
-// The position up to which everything is known.
-fn Mixer.ready(self) -> Position { @open.min_by(track => track.covered)?.covered else @last_end }
+// The position up to which the mix can be settled.
+fn Mixer.covered(self) -> Position { @open.min_by(track => track.covered)?.covered else @last_end }
 
 // The mix only stops for a track that it needs, or exactly at the last track's end. Until it's
 // finished, the audio stops short of there by exactly the look-ahead.
@@ -418,7 +422,7 @@ pub spec fn Mixer.is_caught_up(self) -> Bool {
     }
 }
 
-// What each track plays at a position that hasn't been mixed yet.
+// What each track plays at a position that isn't settled yet.
 spec fn Mixer.inputs_at(self, position: Position) -> [Input] {
   @open.map(track => track.input_at(position)) + @ended.map(track => track.input_at(position))
 }
@@ -427,8 +431,7 @@ spec fn count_playing(tracks: [Track], input: Input, position: Position) -> Int 
   tracks.count(track => track.input_at(position) == input)
 }
 
-// Whether each position that's still to be mixed has the inputs that it had, apart from silent
-// ones.
+// Whether each position that isn't settled has the inputs that it had, apart from silent ones.
 spec fn Mixer.will_sound_like(self, before: Mixer) -> Bool {
   every position in @settled..max_position {
     every input: Input {
@@ -440,8 +443,9 @@ spec fn Mixer.will_sound_like(self, before: Mixer) -> Bool {
   }
 }
 
-// Mixes the next stretch, or returns none if it isn't known yet. The block is empty if all that's
-// been mixed so far is being held back.
+// Settles the next stretch and returns the audio that this makes known, which is an empty block if
+// it's all held back. After `finish`, it returns what was held back. With nothing to do, it returns
+// none.
 pub fn Mixer.mix_next(edit self, max_frames: Size) -> Block? {
   require max_frames > 0
   claim never panics
@@ -488,7 +492,7 @@ pub fn Mixer.mix_next(edit self, max_frames: Size) -> Block? {
   claim if result is none { identical(self, old self) }
 
   start = @settled
-  end: Position = min(@ready(), start + max_frames)
+  end: Position = min(@covered(), start + max_frames)
   if end == start {
     if not @is_finished or @master.returned == end { return none }
 

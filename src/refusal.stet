@@ -9,7 +9,7 @@ pub type Refusal =
   | name_reused
   | too_many_tracks
   | too_many_changes
-  | late(settled: Position)           // The position has already been mixed.
+  | late(settled: Position)           // The position is already settled.
   | out_of_order(expected: Position)  // The position isn't where the track has got to.
   | too_long                          // The track would pass `max_position`.
   | partial_frame

@@ -156,7 +156,7 @@ fn send_ready_audio(edit connection: listener.Connection, edit mixer: Mixer) {
     block.position == old mixer.master.returned + frames_sent() and 1 <= block.frames.size <= 8192
   }
 
-  // Each block is sent just as it was mixed.
+  // Each block is sent just as the mixer returned it.
   claim before send_block(_, block) { last Mixer.mix_next returned some(block) }
 
   claim mixer.lead == old mixer.lead and mixer.is_finished == old mixer.is_finished

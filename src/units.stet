@@ -5,7 +5,7 @@ pub const max_position = 1_000_000_000_000  // about 240 days at 48 kHz
 // How far past the returned audio a track's samples may reach, which is about 5 seconds at 48 kHz.
 pub const max_lead = 262_144
 
-pub const max_tracks = 32  // counting those that have ended, until they've been mixed
+pub const max_tracks = 32  // counting those that have ended, until their ends are settled
 
 // A number of frames from the start of the mix.
 pub type Position = Int where 0 <= it <= max_position
@@ -24,7 +24,7 @@ pub type Pan = Int where -unity <= it <= unity  // from left to right
 // A volume or a pan.
 pub type Level = Int where -unity <= it <= 4 * unity
 
-// A frame that's still being mixed, and so may not fit in 16 bits.
+// What the tracks add up to in one frame. Until it's limited or clamped, it may not fit in 16 bits.
 pub data Sum { left: Int = 0, right: Int = 0 }
 
 pub const max_sum = max_tracks * 32768 * 4  // every track at full scale and full volume
