@@ -52,12 +52,7 @@ pub proof fn leaves_the_rest_alone(limiter: Limiter, position: Int) {
   claim limiter.output[position] == limiter.sums[position]
 }
 
-// ## Working it out
-
-pub data LimitReport {
-  limited: Size = 0,  // How many frames have had a gain below 1.
-  peak: Size = 0,     // The greatest peak, before it was limited.
-}
+// ## Finding each gain
 
 // A frame allows those before it a gain that falls in a straight line to its need, and those after
 // it one that rises from there. All the lines of a kind are parallel, so the one that's lowest at
@@ -66,15 +61,98 @@ spec fn Limiting.falling_line(self, sum: Sum, at: Int) -> Int { @need_of(sum) * 
 
 spec fn Limiting.rising_line(self, sum: Sum, at: Int) -> Int { @need_of(sum) * @rise - at * unity }
 
+spec fn Limiting.lowest_rising_line(self, sums: [Sum]) -> Int {
+  claim every at, sum in sums { result <= @rising_line(sum, at) }
+  claim sums.is_empty() or any at, sum in sums { result == @rising_line(sum, at) }
+
+  if sums.is_empty() { return Int.max_value() }
+  last = sums.size - 1
+  min(@lowest_rising_line(sums[..last]), @rising_line(sums[last], last))
+}
+
+// Hears the sums in order, and finds the gain of each once it has heard the next `fall`.
+type GainFinder {
+  settings: Limiting,
+  heard: Size = 0,
+  falling_lines: SlidingMinimum,
+  lowest_falling_line: Int = Int.max_value(),  // of the last `fall` + 1 frames that were heard
+  lowest_rising_line: Int = Int.max_value(),   // of the frames whose gains have been found
+
+  sums: ProofOnly<List<Sum>> = proof_only([]),
+  found: ProofOnly<Int> = proof_only(0),  // How many gains have been found.
+}
+  claim 0 <= @found <= @heard and @heard == @sums.size
+
+  // The lines are those of the sums.
+  claim @falling_lines.width() == @settings.fall + 1 and @falling_lines.values.size == @sums.size
+  claim every at, sum in @sums { @falling_lines.values[at] == @settings.falling_line(sum, at) }
+  claim is_least(@lowest_falling_line, @falling_lines.values, @heard - @settings.fall - 1, @heard)
+  claim @lowest_rising_line == @settings.lowest_rising_line(@sums[..@found])
+
+fn GainFinder.new(settings: Limiting) -> GainFinder {
+  GainFinder { settings, falling_lines: SlidingMinimum.new(settings.fall + 1) }
+}
+
+// Takes the next sum and its peak, and returns its need.
+fn GainFinder.hear(edit self, sum: Sum, peak: Int) -> Fraction {
+  proved require @heard < max_position + @settings.fall and peak == sum.exact_peak()
+  claim never panics
+  claim @settings == old @settings and @found == old @found and @sums == old @sums + [sum]
+  claim result == @settings.need_of(sum)
+
+  Limiting { ceiling, fall, .. } = @settings
+  need: Fraction = if peak > ceiling { ceiling * unity / peak } else { unity }
+  @lowest_falling_line = @falling_lines.add(need * fall + @heard * unity)
+  @heard += 1
+  @sums = proof_only(@sums + [sum])
+  need
+}
+
+// Finds the next frame's gain, given the need that `hear` returned for it.
+fn GainFinder.next_gain(edit self, need: Fraction) -> Fraction {
+  proved require @heard == @found + @settings.fall + 1 and @found < max_position
+  proved require need == @settings.need_of(@sums[@found])
+  claim never panics
+  claim @settings == old @settings and @found == old @found + 1 and @sums == old @sums
+  claim result == @settings.gain_at(@sums, old @found)
+
+  proof lowest_lines_give_gain(self)
+
+  position = @heard - @settings.fall - 1
+  @found = proof_only(@found + 1)
+  @lowest_rising_line = min(@lowest_rising_line, need * @settings.rise - position * unity)
+  @settings.lower_gain(
+    falling: @lowest_falling_line - position * unity,
+    rising: @lowest_rising_line + position * unity,
+  )
+}
+
+// The gain that's given by the lower of two heights, which are times `fall` and times `rise`.
+fn Limiting.lower_gain(self, falling: Int, rising: Int) -> Fraction {
+  proved require 0 <= falling <= unity * @fall and 0 <= rising <= unity * @rise
+  claim result == min(falling / @fall, rising / @rise)
+
+  proof one_division_is_enough(falling, @fall, rising, @rise)
+
+  // Bringing both heights to one scale saves a division, and an untouched frame needs none.
+  height = min(falling * @rise, rising * @fall)
+  if height < unity * @fall * @rise { height / (@fall * @rise) } else { unity }
+}
+
+// ## Applying it
+
+pub data LimitReport {
+  limited: Size = 0,  // How many frames have had a gain below 1.
+  peak: Size = 0,     // The greatest peak, before it was limited.
+}
+
 data HeldSum { sum: Sum, need: Fraction }
 
 pub type Limiter {
   pub readonly settings: Limiting,
   pub readonly report: LimitReport = LimitReport {},
-  heard: Size = 0,
+  finder: GainFinder,
   held: Deque<HeldSum> = Deque(),
-  falling_lines: SlidingMinimum,
-  lowest_rising_line: Int = Int.max_value(),  // of the frames that have gone out
 
   // All that has come in and gone out, by position.
   pub readonly sums: ProofOnly<List<Sum>> = proof_only([]),
@@ -83,7 +161,7 @@ pub type Limiter {
 }
   // Just the last `fall` sums are held back.
   claim @output.size == max(@sums.size - @settings.fall, 0) and @gains.size == @output.size
-  claim @heard == @sums.size and @held.size == @sums.size - @output.size
+  claim @held.size == @sums.size - @output.size
   claim every i, held in @held.items() {
     held.sum == @sums[@output.size + i] and held.need == @settings.need_of(held.sum)
   }
@@ -105,29 +183,18 @@ pub type Limiter {
   claim @report.limited == @gains.count(gain => gain < unity)
   claim @report.peak == greatest_peak(@sums)
 
-  // The lines are those of the sums.
-  claim @falling_lines.width() == @settings.fall + 1 and @falling_lines.values.size == @sums.size
-  claim every at, sum in @sums { @falling_lines.values[at] == @settings.falling_line(sum, at) }
-  claim @lowest_rising_line == @settings.lowest_rising_line(@sums[..@output.size])
+  // The finder has heard every sum, and found the gain of each that has gone out.
+  claim @finder.settings == @settings and @finder.sums == @sums and @finder.found == @output.size
 
 spec fn greatest_peak(sums: [Sum]) -> Int {
   last = sums.last() else return 0
   max(greatest_peak(sums[..sums.size - 1]), last.exact_peak())
 }
 
-spec fn Limiting.lowest_rising_line(self, sums: [Sum]) -> Int {
-  claim every at, sum in sums { result <= @rising_line(sum, at) }
-  claim sums.is_empty() or any at, sum in sums { result == @rising_line(sum, at) }
-
-  if sums.is_empty() { return Int.max_value() }
-  last = sums.size - 1
-  min(@lowest_rising_line(sums[..last]), @rising_line(sums[last], last))
-}
-
 pub fn Limiter.new(settings: Limiting) -> Limiter {
   claim result.settings == settings and result.sums.is_empty()
 
-  Limiter { settings, falling_lines: SlidingMinimum.new(settings.fall + 1) }
+  Limiter { settings, finder: GainFinder.new(settings) }
 }
 
 // Takes the next sums, and returns the limited ones that they've made known.
@@ -159,44 +226,30 @@ fn Limiter.step(edit self, sum: Sum) -> Sum? {
     @output == old @output
   }
 
-  Limiting { ceiling, fall, rise } = @settings
-  newest = @heard
-  peak = max(sum.left.abs(), sum.right.abs())
-  need: Fraction = if peak > ceiling { ceiling * unity / peak } else { unity }
-  lowest_falling_line = @falling_lines.add(need * fall + newest * unity)
-  @report.peak = max(@report.peak, peak)
   proof earlier_gains_stand(@settings, @sums, sum)
-  @sums = proof_only(@sums + [sum])
-  @heard += 1
+
+  peak = max(sum.left.abs(), sum.right.abs())
+  need = @finder.hear(sum, peak)
+  @report.peak = max(@report.peak, peak)
   @held.push_back(HeldSum { sum, need })
-  if newest < fall { return none }
+  @sums = proof_only(@sums + [sum])
+  if @held.size <= @settings.fall { return none }
 
-  position = newest - fall
   oldest = try @held.pop_front()
-  @lowest_rising_line = min(@lowest_rising_line, oldest.need * rise - position * unity)
+  gain = @finder.next_gain(oldest.need)
+  frame = apply_gain(oldest.sum, gain)
+  if gain < unity { @report.limited += 1 }
 
-  // Bringing both heights to one scale saves a division, and an untouched frame needs none.
-  falling = lowest_falling_line - position * unity
-  rising = @lowest_rising_line + position * unity
-  proof lowest_fall_gives_gain(
-    @settings, @sums, position, @falling_lines.values, lowest_falling_line,
-  )
-  proof lowest_rise_gives_gain(@settings, @sums, position)
-  prove @lowest_rising_line == @settings.lowest_rising_line(@sums[..position + 1])
-  prove min(falling / fall, rising / rise) == @settings.gain_at(@sums, position)
-  proof one_division_is_enough(falling, fall, rising, rise)
-  prove oldest.sum == @sums[position] and oldest.sum.exact_peak() <= max_sum
-  height = min(falling * rise, rising * fall)
-  var gain = unity, frame = oldest.sum
-  if height < unity * fall * rise {
-    gain = height / (fall * rise)
-    frame = Sum { left: unscale(frame.left * gain), right: unscale(frame.right * gain) }
-    @report.limited += 1
-  }
-
-  prove gain == @settings.gain_at(@sums, position)
   proof need_is_enough(@settings, oldest.sum, gain)
   @gains = proof_only(@gains + [gain])
   @output = proof_only(@output + [frame])
   frame
+}
+
+fn apply_gain(sum: Sum, gain: Fraction) -> Sum {
+  proved require sum.exact_peak() <= max_sum
+  claim result.left == rounded(sum.left * gain) and result.right == rounded(sum.right * gain)
+
+  if gain == unity { return sum }  // Most frames are untouched, and are spared the rounding.
+  Sum { left: unscale(sum.left * gain), right: unscale(sum.right * gain) }
 }

@@ -66,6 +66,12 @@ pub fn Master.add(edit self, buses: [Bus]) -> Block {
 
   var sums = @summing.add(buses)
   if edit @limiter is some(limiter) { sums = limiter.add(sums) }
+
+  // Without this step, it takes a long search to show that a limiter leaves nothing to clamp.
+  prove if @limiter is not none {
+    every sum in sums { overloud_sides(sum.left, sum.right) == 0 }
+  }
+
   block = Block.new(@returned, sums)
   @heard += buses.size
   @returned += block.frames.size

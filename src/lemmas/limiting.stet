@@ -50,6 +50,24 @@ proof fn lowest_rise_gives_gain(settings: Limiting, sums: [Sum], position: Int) 
   }
 }
 
+// Together, the lowest lines give the gain of the frame that's `fall` before the last one heard.
+proof fn lowest_lines_give_gain(finder: GainFinder) {
+  require finder.heard == finder.found + finder.settings.fall + 1 and finder.found < max_position
+
+  spec settings = finder.settings
+  spec position = finder.found
+  spec falling = finder.lowest_falling_line - position * unity
+  spec rising = settings.lowest_rising_line(finder.sums[..position + 1]) + position * unity
+  claim 0 <= falling <= unity * settings.fall and 0 <= rising <= unity * settings.rise
+  claim min(falling / settings.fall, rising / settings.rise)
+    == settings.gain_at(finder.sums, position)
+
+  lowest_fall_gives_gain(
+    settings, finder.sums, position, finder.falling_lines.values, finder.lowest_falling_line,
+  )
+  lowest_rise_gives_gain(settings, finder.sums, position)
+}
+
 proof fn one_division_is_enough(falling: Size, fall: Fall, rising: Size, rise: Rise) {
   spec height = min(falling * rise, rising * fall)
   claim height / (fall * rise) == min(falling / fall, rising / rise)
