@@ -92,26 +92,81 @@ fn model_sums(tracks: [ModelTrack], settings: Ducking) -> List<Int> {
   sums
 }
 
-// How much of the mix should be settled.
-fn model_ready(tracks: [ModelTrack]) -> Int {
-  tracks.filter(track => track.is_open).map(track => track.frames.size).min()
-    else (tracks.map(track => track.frames.size).max() else 0)
+// What the mixer should have been left with, by the commands so far.
+data Model {
+  lead: FrameCount,  // How far past the returned audio a track's samples may reach.
+  look_ahead: Size,
+  tracks: List<ModelTrack> = [],
 }
 
-// Returns the tracks as if the one that's cut had never gone past `at`. The cut is late if it drops
-// something that was supplied for a settled position, or leaves no track that reaches that far.
-fn model_cut(take tracks: List<ModelTrack>, index: Int, at: Position) -> List<ModelTrack> {
-  ready = model_ready(tracks)
-  covered = tracks[index].frames.size
-  if at > covered { fail Refusal.out_of_order(covered) }
-  for supplied in tracks[index].start..covered {
-    if at <= supplied < ready { fail Refusal.late(ready) }
+fn Model.settled(self) -> Int {
+  @tracks.filter(track => track.is_open).map(track => track.frames.size).min()
+    else (@tracks.map(track => track.frames.size).max() else 0)
+}
+
+// How much of the output should have been returned, before the mix is finished.
+fn Model.returned(self) -> Int { max(@settled() - @look_ahead, 0) }
+
+fn Model.open_index(self, name: Str) -> Size {
+  @tracks.find_where(track => track.is_open and track.name == name) else fail Refusal.no_such_track
+}
+
+// The open track, for samples, silence or an end.
+fn Model.index_in_order(self, name: Str, at: Position) -> Size {
+  index = @open_index(name)
+  covered = @tracks[index].frames.size
+  if at != covered { fail Refusal.out_of_order(covered) }
+  index
+}
+
+// The open track, for a command that may have been meant for an earlier one with its name.
+fn Model.index_unless_reused(self, name: Str, at: Position) -> Size {
+  index = @open_index(name)
+  if @settled() <= at < @tracks[index].start
+      and @tracks[..index].any(earlier => earlier.name == name and at < earlier.frames.size) {
+    fail Refusal.name_reused
   }
 
+  index
+}
+
+fn Model.index_for_instruction(self, name: Str, at: Position) -> Size {
+  index = @index_unless_reused(name, at)
+  if at < @settled() { fail Refusal.late(@settled()) }
+  index
+}
+
+fn Model.open(edit self, name: Str, role: Role, at: Position) {
+  settled = @settled()
+  in_use = @tracks.count(track => track.is_open or track.frames.size > settled)
+  if @tracks.any(track => track.is_open and track.name == name) { fail Refusal.name_taken }
+  if at < settled { fail Refusal.late(settled) }
+  if in_use == 32 { fail Refusal.too_many_tracks }
+  @tracks.push(ModelTrack { name, role, start: at, frames: List.filled(at, Frame {}) })
+}
+
+fn Model.add_frames(edit self, name: Str, at: Position, frames: [Frame]) {
+  index = @index_in_order(name, at)
+  if at + frames.size - @returned() > @lead { fail Refusal.wait(at + frames.size - @lead) }
+  @tracks[index].frames.extend(frames)
+}
+
+// Leaves the track as if it had never gone past `at`. The cut is late if it drops something that
+// was supplied for a settled position, or leaves no track that reaches that far.
+fn Model.cut(edit self, name: Str, at: Position) {
+  index = @index_unless_reused(name, at)
+  settled = @settled()
+  covered = @tracks[index].frames.size
+  if at > covered { fail Refusal.out_of_order(covered) }
+  for supplied in @tracks[index].start..covered {
+    if at <= supplied < settled { fail Refusal.late(settled) }
+  }
+
+  var tracks = @tracks
   tracks[index].frames.truncate(at)
   tracks[index].is_open = false
-  if tracks.all(track => track.frames.size < ready) { fail Refusal.late(ready) }
-  tracks
+  if tracks.all(track => track.frames.size < settled) { fail Refusal.late(settled) }
+  @tracks = tracks
 }
 
 // ## Running both
@@ -121,11 +176,9 @@ data WaitingBlock { step: Step, until: Position }
 
 type Trial {
   mixer: Mixer,
-  lead: FrameCount,
-  look_ahead: Size,
+  model: Model,
   block_size: Size,
   waiting: Map<Text, WaitingBlock> = Map(),
-  tracks: List<ModelTrack> = [],
   output: List<Int> = [],
   clamped: Int = 0,
 }
@@ -139,76 +192,48 @@ fn Aim.at(self, position: Int) -> Position {
 }
 
 // Fails if the mixer refuses the step.
-fn Trial.tell_mixer(edit self, name: Str, step: Step, at: Position) {
+fn tell_mixer(edit mixer: Mixer, name: Str, step: Step, at: Position) {
   match step {
-    :open(role, _) => @mixer.open_track(name, role, :stereo, at)
-    :frames(_, frames, count) => @mixer.add_frames(name, at, frames[..count])
-    :silence(_, length) => @mixer.add_silence(name, at, length)
+    :open(role, _) => mixer.open_track(name, role, :stereo, at)
+    :frames(_, frames, count) => mixer.add_frames(name, at, frames[..count])
+    :silence(_, length) => mixer.add_silence(name, at, length)
     :fade(_, length, target) =>
-      @mixer.add_instruction(name, :volume(Change { position: at, length, target }))
-    :pan(_, target) =>
-      @mixer.add_instruction(name, :pan(Change { position: at, length: 0, target }))
-    :end(_) => @mixer.end_track(name, at)
-    :cut(..) => @mixer.cut_track(name, at)
+      mixer.add_instruction(name, :volume(Change { position: at, length, target }))
+    :pan(_, target) => mixer.add_instruction(name, :pan(Change { position: at, length: 0, target }))
+    :end(_) => mixer.end_track(name, at)
+    :cut(..) => mixer.cut_track(name, at)
   }
 }
 
-// How much of the output should have been returned, before the mix is finished.
-fn Trial.model_returned(self) -> Int { max(model_ready(@tracks) - @look_ahead, 0) }
-
 // Fails as the mixer should, if the step is to be refused.
-fn Trial.tell_model(edit self, name: Str, step: Step, at: Position) {
-  ready = model_ready(@tracks)
-  returned = @model_returned()
-  found = @tracks.find_where(track => track.is_open and track.name == name)
-  if step is :open(role, _) {
-    in_use = @tracks.count(track => track.is_open or track.frames.size > ready)
-    if found is not none { fail Refusal.name_taken }
-    if at < ready { fail Refusal.late(ready) }
-    if in_use == 32 { fail Refusal.too_many_tracks }
-    @tracks.push(ModelTrack { name, role, start: at, frames: List.filled(at, Frame {}) })
-    return
-  }
-
-  index = found else fail Refusal.no_such_track
-  if step is :fade(..) | :pan(..) | :cut(..)
-      and ready <= at < @tracks[index].start
-      and @tracks[..index].any(earlier => earlier.name == name and at < earlier.frames.size) {
-    fail Refusal.name_reused
-  }
-
-  if step is :cut(..) {
-    @tracks = model_cut(@tracks, index, at)
-    return
-  }
-
-  edit track = @tracks[index]
-  if step is :fade(..) | :pan(..) {
-    if at < ready { fail Refusal.late(ready) }
-  } else if at != track.frames.size {
-    fail Refusal.out_of_order(track.frames.size)
-  }
-
+fn tell_model(edit model: Model, name: Str, step: Step, at: Position) {
   match step {
-    :open(..) | :cut(..) => panic("that was handled above")
-    :frames(_, _, count) if at + count - returned > @lead => fail Refusal.wait(at + count - @lead)
-    :frames(_, frames, count) => track.frames.extend(frames[..count])
-    :silence(_, length) => track.frames.grow_by(length, Frame {})
-    :fade(_, length, target) => track.fades.push(Change { position: at, length, target })
-    :pan(_, target) => track.pans.push(Change { position: at, length: 0, target })
-    :end(_) => track.is_open = false
+    :open(role, _) => model.open(name, role, at)
+    :frames(_, frames, count) => model.add_frames(name, at, frames[..count])
+    :silence(_, length) =>
+      model.tracks[model.index_in_order(name, at)].frames.grow_by(length, Frame {})
+    :fade(_, length, target) => {
+      index = model.index_for_instruction(name, at)
+      model.tracks[index].fades.push(Change { position: at, length, target })
+    }
+    :pan(_, target) => {
+      index = model.index_for_instruction(name, at)
+      model.tracks[index].pans.push(Change { position: at, length: 0, target })
+    }
+    :end(_) => model.tracks[model.index_in_order(name, at)].is_open = false
+    :cut(..) => model.cut(name, at)
   }
 }
 
 // Gives a step to both, takes the audio that it made ready, and returns any refusal.
 fn Trial.send(edit self, name: Str, step: Step, at: Position) -> Refusal? {
   var refusal: Refusal? = none, expected: Refusal? = none
-  @tell_mixer(name, step, at) catch e { refusal = e }
-  @tell_model(name, step, at) catch e { expected = e }
+  tell_mixer(edit @mixer, name, step, at) catch e { refusal = e }
+  tell_model(edit @model, name, step, at) catch e { expected = e }
   expect refusal == expected
 
   @take_audio()
-  expect @output.size == 2 * @model_returned()
+  expect @output.size == 2 * @model.returned()
   refusal
 }
 
@@ -221,7 +246,7 @@ fn Trial.take_audio(edit self) {
 }
 
 fn Trial.covered(self, name: Str) -> Int {
-  @tracks.last_where(track => track.name == name)?.frames.size else 0
+  @model.tracks.last_where(track => track.name == name)?.frames.size else 0
 }
 
 // Sends every waiting block again. Each has to be refused until the audio reaches the position
@@ -259,7 +284,7 @@ fn Trial.take_step(edit self, name: Str, step: Step) {
 // Ends the tracks, starting with the one that's furthest behind. The mix needs that one, so it
 // can't be left waiting.
 fn Trial.end_all(edit self) {
-  while @tracks.filter(track => track.is_open).min_by(track => track.frames.size)?.name
+  while @model.tracks.filter(track => track.is_open).min_by(track => track.frames.size)?.name
       is some(name) {
     if @waiting.get(name) is some(block) {
       expect @output.size >= 2 * block.until
@@ -282,9 +307,9 @@ data Setup {
   rise: Few,
 }
 
-// Runs the steps without looking ahead, and then with an early dip, a limit and both. `lead` is
-// added to the look-ahead.
-fn compare_with_model(steps: [(Name, Step)], setup: Setup, lead: FrameCount) {
+// Runs the steps without looking ahead, and then with an early dip, a limit and both. The lead is
+// the look-ahead plus `spare_lead`.
+fn compare_with_model(steps: [(Name, Step)], setup: Setup, spare_lead: FrameCount) {
   settings = Ducking {
     level: setup.level,
     threshold: setup.threshold,
@@ -295,8 +320,8 @@ fn compare_with_model(steps: [(Name, Step)], setup: Setup, lead: FrameCount) {
 
   limiting = Limiting { ceiling: setup.ceiling, fall: setup.fall + 1, rise: setup.rise + 1 }
   for ducking in [settings, Ducking { ..settings, early: setup.early }] {
-    run_trial(steps, ducking, none, lead, setup.block_size + 1)
-    run_trial(steps, ducking, limiting, lead, setup.block_size + 1)
+    run_trial(steps, ducking, none, spare_lead, setup.block_size + 1)
+    run_trial(steps, ducking, limiting, spare_lead, setup.block_size + 1)
   }
 }
 
@@ -309,7 +334,7 @@ fn run_trial(
 ) {
   look_ahead = settings.early + (limiting?.fall else 0)
   lead = look_ahead + spare_lead
-  var trial = Trial { mixer: Mixer { lead }, lead, look_ahead, block_size }
+  var trial = Trial { mixer: Mixer { lead }, model: Model { lead, look_ahead }, block_size }
   trial.mixer.set_ducking(settings)
   if limiting is some(limit) { trial.mixer.set_limiting(limit) }
   for i, name in Name.all { trial.take_step(name.name, :open(Role.all[i], 0)) }
@@ -318,11 +343,11 @@ fn run_trial(
   trial.mixer.finish()
   trial.take_audio()
 
-  var sums = model_sums(trial.tracks, settings), report: LimitReport? = none
+  var sums = model_sums(trial.model.tracks, settings), report: LimitReport? = none
   if limiting is some(limit) {
-    model = model_limit(sums, limit)
-    sums = model.samples
-    report = LimitReport { limited: model.limited, peak: model.peak }
+    expected = model_limit(sums, limit)
+    sums = expected.samples
+    report = LimitReport { limited: expected.limited, peak: expected.peak }
   }
 
   expect trial.mixer.master.limiter?.report == report
@@ -336,15 +361,15 @@ test "any interleaving, in blocks of any size, gives the model's output" (
   steps: List<(Name, Step)>,
   setup: Setup,
 ) {
-  compare_with_model(steps, setup, lead: 262_144)
+  compare_with_model(steps, setup, spare_lead: 262_144)
 }
 
-// The lead is just one of the largest blocks, so that tracks often have to wait.
+// The spare lead is just one of the largest blocks, so that tracks often have to wait.
 test "blocks that wait and are sent again give the model's output" (
   steps: List<(Name, Step)>,
   setup: Setup,
 ) {
-  compare_with_model(steps, setup, lead: 6)
+  compare_with_model(steps, setup, spare_lead: 6)
 }
 
 test "tracks that only send samples, in any order, give the model's output" (
@@ -352,7 +377,7 @@ test "tracks that only send samples, in any order, give the model's output" (
   setup: Setup,
 ) {
   steps = blocks.map(((name, frames, count)) => (name, Step.frames(:on, frames, count)))
-  compare_with_model(steps, setup, lead: 6)
+  compare_with_model(steps, setup, spare_lead: 6)
 }
 
 // One track holds the mix back, so that many of these cuts are in time and drop samples.
@@ -370,7 +395,7 @@ test "tracks that are cut and opened again give the model's output" (
     ])
   }
 
-  compare_with_model(steps, setup, lead: 262_144)
+  compare_with_model(steps, setup, spare_lead: 262_144)
 }
 
 type Command = fade | pan | cut
@@ -406,5 +431,5 @@ test "commands for a name that's reused give the model's replies and output" (
     ])
   }
 
-  compare_with_model(steps, setup, lead: 262_144)
+  compare_with_model(steps, setup, spare_lead: 262_144)
 }
