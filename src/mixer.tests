@@ -6,13 +6,28 @@ import ./limit_model { model_limit }
 import ./limiting { Ceiling, LimitReport }
 
 type Few = Int where 0 <= it <= 6
+type AtLeastOne = Int where 1 <= it <= 7
 type Name = a | b | c
 type Volume = Int where 0 <= it <= 4_000_000
 type Pan = Int where -1_000_000 <= it <= 1_000_000
 
-// Most steps are in place, and the rest are one frame out.
-type Aim = on | also_on | still_on | before | after
+// How many frames out of place a step is. A generated aim is one of these rows, so repeating 0
+// weights the draw, and three steps in five are in place. A ranged Int isn't drawn as evenly.
+table Aim | offset: Int {
+  row_1   | 0
+  row_2   | 0
+  row_3   | 0
+  row_4   | -1
+  row_5   | 1
+}
 
+const in_place = Aim.row_1
+const one_before = Aim.row_4
+
+fn Aim.at(self, position: Int) -> Position { max(position + @offset, 0) }
+
+// An `ahead` counts from the frame before the settled position, so 0 is usually late. A `back`
+// counts from where the track has got to. Only the first `count` of the frames are sent.
 type Step =
   | open(role: Role, ahead: Few)
   | frames(aim: Aim, frames: [Frame; 6], count: Few)
@@ -183,14 +198,6 @@ type Trial {
   clamped: Int = 0,
 }
 
-fn Aim.at(self, position: Int) -> Position {
-  match self {
-    :before if position > 0 => position - 1
-    :after => position + 1
-    else => position
-  }
-}
-
 // Fails if the mixer refuses the step.
 fn tell_mixer(edit mixer: Mixer, name: Str, step: Step, at: Position) {
   match step {
@@ -290,38 +297,33 @@ fn Trial.end_all(edit self) {
       expect @output.size >= 2 * block.until
       @send_waiting_blocks()
     } else {
-      @take_step(name, :end(:on))
+      @take_step(name, :end(in_place))
     }
   }
 }
 
-// The settings of one trial.
+// The settings of one comparison.
 data Setup {
-  block_size: Few,
+  block_size: AtLeastOne,  // The most frames that the mixer is asked for at a time.
   level: Fraction,
   threshold: Threshold,
-  times: [Few; 3],
+  attack: AtLeastOne,
+  hold: Few,
+  release: AtLeastOne,
   early: Few,
   ceiling: Ceiling,
-  fall: Few,
-  rise: Few,
+  fall: AtLeastOne,
+  rise: AtLeastOne,
 }
 
 // Runs the steps without looking ahead, and then with an early dip, a limit and both. The lead is
 // the look-ahead plus `spare_lead`.
 fn compare_with_model(steps: [(Name, Step)], setup: Setup, spare_lead: FrameCount) {
-  settings = Ducking {
-    level: setup.level,
-    threshold: setup.threshold,
-    attack: setup.times[0] + 1,
-    hold: setup.times[1],
-    release: setup.times[2] + 1,
-  }
-
-  limiting = Limiting { ceiling: setup.ceiling, fall: setup.fall + 1, rise: setup.rise + 1 }
-  for ducking in [settings, Ducking { ..settings, early: setup.early }] {
-    run_trial(steps, ducking, none, spare_lead, setup.block_size + 1)
-    run_trial(steps, ducking, limiting, spare_lead, setup.block_size + 1)
+  Setup { block_size, level, threshold, attack, hold, release, early, ceiling, fall, rise } = setup
+  on_time = Ducking { level, threshold, attack, hold, release }
+  for ducking in [on_time, Ducking { ..on_time, early }] {
+    run_trial(steps, ducking, none, spare_lead, block_size)
+    run_trial(steps, ducking, Limiting { ceiling, fall, rise }, spare_lead, block_size)
   }
 }
 
@@ -357,6 +359,8 @@ fn run_trial(
   expect trial.mixer.master.clamped == trial.clamped
 }
 
+// ## The comparisons
+
 test "any interleaving, in blocks of any size, gives the model's output" (
   steps: List<(Name, Step)>,
   setup: Setup,
@@ -372,62 +376,84 @@ test "blocks that wait and are sent again give the model's output" (
   compare_with_model(steps, setup, spare_lead: 6)
 }
 
+// The first `count` of the frames are sent.
+data SentBlock { name: Name, frames: [Frame; 6], count: Few }
+
 test "tracks that only send samples, in any order, give the model's output" (
-  blocks: List<(Name, [Frame; 6], Few)>,
+  blocks: List<SentBlock>,
   setup: Setup,
 ) {
-  steps = blocks.map(((name, frames, count)) => (name, Step.frames(:on, frames, count)))
+  steps = blocks.map(block => (block.name, Step.frames(in_place, block.frames, block.count)))
   compare_with_model(steps, setup, spare_lead: 6)
 }
 
-// One track holds the mix back, so that many of these cuts are in time and drop samples.
+// A clip that supplies all its frames, and is then cut.
+data CutClip {
+  role: Role,
+  ahead: Few,
+  frames: [Frame; 6],
+  holder_count: Few,  // How many of those frames the track that holds the mix supplies too.
+  cut_back: Few,
+}
+
+// Track b holds the mix back, so that many of these cuts are in time and drop samples.
 test "tracks that are cut and opened again give the model's output" (
-  clips: List<(Role, Few, [Frame; 6], Few, Few)>,
+  clips: List<CutClip>,
   setup: Setup,
 ) {
-  var steps: List<(Name, Step)> = [(:a, :end(:on)), (:c, :end(:on))]
-  for (role, ahead, frames, count, back) in clips {
+  var steps: List<(Name, Step)> = [(:a, :end(in_place)), (:c, :end(in_place))]
+  for clip in clips {
     steps.extend([
-      (:a, :open(role, ahead)),
-      (:a, :frames(:on, frames, 6)),
-      (:b, :frames(:on, frames, count)),
-      (:a, :cut(:before, back)),
+      (:a, :open(clip.role, clip.ahead)),
+      (:a, :frames(in_place, clip.frames, 6)),
+      (:b, :frames(in_place, clip.frames, clip.holder_count)),
+      (:a, :cut(one_before, clip.cut_back)),
     ])
   }
 
   compare_with_model(steps, setup, spare_lead: 262_144)
 }
 
-type Command = fade | pan | cut
+// A command that a reused name may refuse.
+type ClipCommand = fade(ahead: Few) | pan(ahead: Few) | cut(back: Few)
 
-// Clips take turns with two names, while a third track holds the mix back. So the commands fall on
-// both sides of each start, each earlier end and the settled position.
+fn ClipCommand.step(self) -> Step {
+  match self {
+    :fade(ahead) => :fade(ahead, length: 2, target: 500_000)
+    :pan(ahead) => :pan(ahead, target: 500_000)
+    :cut(back) => :cut(in_place, back)
+  }
+}
+
+type UpToThree = Int where 0 <= it <= 3
+
+// A clip that's sent a few commands, supplies the first `count` of its frames, and is cut.
+data NamedClip {
+  has_first_name: Bool,
+  ahead: Few,
+  commands: List<ClipCommand>,
+  frames: [Frame; 6],
+  count: Few,
+  cut_back: UpToThree,
+  moves_holder: Bool,  // Whether the track that holds the mix then moves on by a frame.
+}
+
+// Clips take turns with two names, while track b holds the mix back. So the commands fall on both
+// sides of each start, each earlier end and the settled position.
 test "commands for a name that's reused give the model's replies and output" (
-  clips: List<(Bool, Few, [Frame; 6], Few, Few, List<(Command, Few)>)>,
+  clips: List<NamedClip>,
   setup: Setup,
 ) {
-  var steps: List<(Name, Step)> = [(:a, :end(:on)), (:c, :end(:on))]
-  for (is_first_name, ahead, frames, count, back, commands) in clips {
-    name: Name = if is_first_name { :a } else { :c }
-    steps.push((name, :open(:effect, ahead)))
-    for (command, distance) in commands.first_items(3) {
-      steps.push(
-        (
-          name,
-          match command {
-            :fade => :fade(distance, 2, 500_000)
-            :pan => :pan(distance, 500_000)
-            :cut => :cut(:on, distance)
-          },
-        )
-      )
-    }
-
+  var steps: List<(Name, Step)> = [(:a, :end(in_place)), (:c, :end(in_place))]
+  for clip in clips {
+    name: Name = if clip.has_first_name { :a } else { :c }
+    steps.push((name, :open(:effect, clip.ahead)))
+    for command in clip.commands.first_items(3) { steps.push((name, command.step())) }
     steps.extend([
-      (name, :frames(:on, frames, count)),
-      (name, :cut(:on, back / 2)),
-      (name, :end(:on)),
-      (:b, :silence(:on, back % 2)),
+      (name, :frames(in_place, clip.frames, clip.count)),
+      (name, :cut(in_place, clip.cut_back)),
+      (name, :end(in_place)),
+      (:b, :silence(in_place, Int(clip.moves_holder))),
     ])
   }
 
