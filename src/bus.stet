@@ -1,6 +1,6 @@
 // Where the tracks meet, before the background is ducked.
-import ./ducking { Fraction, Threshold }
-import ./units { Frame, Pan, Sum, Volume, max_sum, max_tracks, rounded, unity, unscale }
+import ./ducking { Threshold }
+import ./units { Fraction, Frame, Pan, Sum, Volume, max_sum, max_tracks, rounded, unity, unscale }
 
 // A voice makes the background dip. An effect neither dips nor causes a dip.
 pub type Role = voice | background | effect

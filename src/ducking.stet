@@ -1,9 +1,8 @@
 // Decides how far the background dips, a frame at a time, from how loud the voices are.
-import ./units { unity }
+import ./units { Fraction, unity }
 
 part lemmas/ducking
 
-pub type Fraction = Int where 0 <= it <= unity
 pub type Threshold = Int where 0 <= it <= 32768
 pub type Hold = Int where 0 <= it <= 1_000_000
 pub type Slope = Int where 1 <= it <= 1_000_000

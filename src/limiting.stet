@@ -1,7 +1,6 @@
 // Turns the whole mix down around its peaks, so that none is over a ceiling.
-import ./ducking { Fraction }
 import ./sliding_minimum { SlidingMinimum, is_least }
-import ./units { Sum, max_position, max_sum, rounded, unity, unscale }
+import ./units { Fraction, Sum, max_position, max_sum, rounded, unity, unscale }
 
 part lemmas/limiting
 

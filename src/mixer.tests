@@ -1,9 +1,10 @@
 // Compares the Mixer with a slow model, which keeps every track whole and works out each position
 // from the start. The model calls none of the mixer's code.
-import ./ducking { Fraction, Threshold }
+import ./ducking { Threshold }
 import ./envelope { Change }
 import ./limit_model { model_limit }
 import ./limiting { Ceiling, LimitReport }
+import ./units { Fraction }
 
 type Few = Int where 0 <= it <= 6
 type AtLeastOne = Int where 1 <= it <= 7

@@ -18,6 +18,7 @@ pub data Frame { left: i16 = 0, right: i16 = 0 }
 // Levels are in millionths, so this is the one that leaves a sample as it is.
 pub const unity = 1_000_000
 
+pub type Fraction = Int where 0 <= it <= unity  // a level that can only turn a sample down
 pub type Volume = Int where 0 <= it <= 4 * unity
 pub type Pan = Int where -unity <= it <= unity  // from left to right
 
