@@ -57,11 +57,7 @@ pub fn parse_command(line: [u8]) -> Command? {
       :duck(try parse_ducking(level, threshold, attack, hold, release, early: "0"))
     ["duck", level, threshold, attack, hold, release, early] =>
       :duck(try parse_ducking(level, threshold, attack, hold, release, early))
-    ["limit", ceiling, fall, rise] => :limit(Limiting {
-      ceiling: try Ceiling.of(try ceiling.parse_digits(10)),
-      fall: try Fall.of(try fall.parse_digits(10)),
-      rise: try Rise.of(try rise.parse_digits(10)),
-    })
+    ["limit", ceiling, fall, rise] => :limit(try parse_limiting(ceiling, fall, rise))
     ["end", name, position] => :end(try parse_name(name), try parse_position(position))
     ["cut", name, position] => :cut(try parse_name(name), try parse_position(position))
     ["finish"] => :finish
@@ -79,11 +75,14 @@ fn parse_name(word: Str) -> Text? {
   word
 }
 
-fn parse_position(word: Str) -> Position? { Position.of(try word.parse_digits(10)) }
+// Reads a number that has only digits. `in_range` is the `of` of the type that it has to fit.
+fn parse_whole<T>(word: Str, in_range: fn(Int) -> T?) -> T? { in_range(try word.parse_digits(10)) }
 
-fn parse_length(word: Str) -> FrameCount? { FrameCount.of(try word.parse_digits(10)) }
+fn parse_position(word: Str) -> Position? { parse_whole(word, Position.of) }
 
-fn parse_size(word: Str) -> PayloadSize? { PayloadSize.of(try word.parse_digits(10)) }
+fn parse_length(word: Str) -> FrameCount? { parse_whole(word, FrameCount.of) }
+
+fn parse_size(word: Str) -> PayloadSize? { parse_whole(word, PayloadSize.of) }
 
 // Rounds a decimal of any length to the nearest millionth, with halves away from zero. It works on
 // the digits, since a float could put a number on the wrong side of a half.
@@ -125,11 +124,19 @@ fn parse_ducking(
 ) -> Ducking? {
   Ducking {
     level: try parse_level(level, 0, unity),
-    threshold: try Threshold.of(try threshold.parse_digits(10)),
-    attack: try Slope.of(try attack.parse_digits(10)),
-    hold: try Hold.of(try hold.parse_digits(10)),
-    release: try Slope.of(try release.parse_digits(10)),
-    early: try Early.of(try early.parse_digits(10)),
+    threshold: try parse_whole(threshold, Threshold.of),
+    attack: try parse_whole(attack, Slope.of),
+    hold: try parse_whole(hold, Hold.of),
+    release: try parse_whole(release, Slope.of),
+    early: try parse_whole(early, Early.of),
+  }
+}
+
+fn parse_limiting(ceiling: Str, fall: Str, rise: Str) -> Limiting? {
+  Limiting {
+    ceiling: try parse_whole(ceiling, Ceiling.of),
+    fall: try parse_whole(fall, Fall.of),
+    rise: try parse_whole(rise, Rise.of),
   }
 }
 
