@@ -26,6 +26,12 @@ None.
 11. A level gives exactly the replies and sound that its nearest millionth gives.
 
 ## Other rules that a caller would notice
+- A line's words may be separated by any spaces and tabs, and it may end in a carriage return. A
+  number may have leading zeros.
+- A block with several faults gets the first of `no-such-track`, `partial-frame`, `out-of-order`,
+  `too-long` and `wait`. Even an empty block may have to wait.
+- `error still-open` names the track that has been open the longest.
+- A fade that begins before its track's START is already under way when the track starts.
 - Instructions for the same position apply in the order that they were sent, so `volume` 0 and then
   `fade` is a fade in.
 - A track that supplies nothing still has an end position, and counts toward the output's length.

@@ -16,7 +16,10 @@ pub const options: listener.Options = listener.Options {
   read_timeout: 60s,
   shutdown_timeout: 4s,
   files_per_connection: 0,
-  memory_per_connection: 64 << 20,  // The largest mix, looking ahead, was measured at 61 MiB.
+
+  // The largest mix, looking ahead, took a one-core server from 2.4 to 64.9 MiB resident. README.md
+  // has more figures. The listener gives only half of its memory to connections.
+  memory_per_connection: 64 << 20,
 }
 
 // What the blocks that this connection has sent add up to.
