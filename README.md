@@ -1,18 +1,26 @@
 # Live Track Mixer
 
-A TCP server that mixes interleaved audio tracks into one stereo stream, with fades placed at exact
-samples and music that dips under speech.
+Live Track Mixer is a TCP server that mixes several audio tracks into one stereo stream. It's for
+teams that assemble spoken programs automatically, such as a news bulletin that has synthesized
+speech, music and sound effects.
+
+Your program sends each track's samples as it gets them, along with any volumes, pans and fades. The
+server lines the tracks up, puts each fade on its exact sample, dips the music under the speech, and
+returns the mix as it goes. It takes and returns raw samples, so your program reads and writes any
+audio files.
+
+## Make your first mix
+You need Stet to build the server, and Python 3.8 or later to run the example.
+
+**1.** In this folder, build the server and start it. It prints `listening on 127.0.0.1:9000`, and
+runs until you press Ctrl-C.
 
     stet build
     tmp/main --listen 127.0.0.1:9000
 
-There's no sign-in or encryption, so listen only where you trust the callers. The server takes one
-mix at a time for each 128 MiB of its memory, and always at least one. That memory is the machine's
-or the container's, unless you set a limit such as `STET_MEMORY=2G`. On a server with less than
-128 MiB, a very large mix can be lost partway. An ordinary one of four tracks finishes in 64 MiB.
+There's no sign-in or encryption, so listen only where you trust the callers.
 
-## An example
-This writes mix.wav: three seconds of a low tone, which fades in and out, and dips under a high one.
+**2.** Save this as example.py. A low tone stands in for the music, and a high one for the voice.
 
 ```python
 import math, socket, struct, wave
@@ -43,8 +51,19 @@ with wave.open("mix.wav", "wb") as output:
     call("pan host 48000 -1")
     tone("host", 880, 48000, 72000)
     tone("music", 220, 0, 144000)
-    print(*call("finish"))  # done 144000 0
+    print(*call("finish"))
 ```
+
+**3.** Run it in a second terminal.
+
+    python3 example.py
+
+It prints `done 144000 0`, which says that the mix has 144,000 frames and that no sample was too
+loud. It also writes mix.wav in the current folder. That's three seconds of the low tone, which fades
+in and out. After one second, it dips under the high tone, which plays on the left.
+
+The rest of this page gives [the protocol](#the-protocol), [what's proved](#whats-proved),
+[what's only tested](#whats-only-tested), and the server's [memory and speed](#memory-and-speed).
 
 ## The protocol
 A connection is one mix. A command is a line of words. It's answered by any audio that it made
@@ -74,12 +93,20 @@ is whole, and has only digits.
 | `cut NAME POSITION` | Ends a track like `end`, at a position that it may have passed, and drops what it supplied from there on |
 | `finish` | Once every track has ended, returns any audio that was held back, replies `done LENGTH CLAMPED` and closes the connection. With a `limit`, that's `done LENGTH CLAMPED LIMITED PEAK` |
 
-**Audio** comes as `audio POSITION BYTES CLAMPED`, followed by that many bytes of stereo frames.
-CLAMPED counts the samples that were overloud. A stretch is *settled* as soon as every open track has
-covered it, and is sent then unless the mix looks ahead. So open each track, and send each
-instruction, before the others cover its position. That includes the silence before a START, so open
-the earliest track first. Or have an empty track hold the mix at 0 while you open the others in any
-order. It's one of the 32 until it ends:
+A `volume`, `fade` or `pan` is called an *instruction*.
+
+**Audio** is *returned* as `audio POSITION BYTES CLAMPED`, followed by that many bytes of stereo
+frames. Such a block has at most 8,192 frames. CLAMPED counts the samples that were overloud, so one
+frame can add two.
+
+**Settling.** A track has *covered* the silence before its START, and the samples and silence that it
+has supplied. A stretch is *settled* as soon as every open track has covered it. With no track open,
+the mix is settled to the furthest end of any track. Settled audio is returned at once, unless it's
+*held back* because the mix looks ahead. Either way, it's too late to send anything for it.
+
+So open each track, and send each instruction, before the others cover its position. That means
+opening the earliest track first. Or have an empty track hold the mix at 0 while you open the others
+in any order. It's one of the mix's 32 tracks until it ends:
 
     open hold effect mono 0
     open host voice mono 48000
@@ -133,7 +160,7 @@ start with its music down. Effects neither dip nor cause a dip.
 *peak* is the larger magnitude of its two sums, after dipping and rounding. Its *need* is CEILING /
 peak if the peak is over CEILING, and otherwise 1. Its *gain* is the least of its own need, each
 later frame's need plus distance / FALL, and each earlier frame's need plus distance / RISE, with
-each quotient cut to whole millionths. Both sums are multiplied by the gain and rounded, halves away
+each quotient truncated to whole millionths. Both sums are multiplied by the gain and rounded, halves away
 from zero. LIMITED counts the frames, silent or not, whose gain was below 1. PEAK is the greatest
 peak, or 0 in an empty mix.
 
@@ -148,7 +175,9 @@ wholly replaces the last of its kind. For speech at 48 kHz, try:
 The music then goes down over the 100 ms before the first word, peaks stay within -1 dB, and 110 ms
 of audio is held back. Keep EARLY at least ATTACK, so that the dip is complete when speech starts.
 
-| A refusal, after which the mix carries on | Why |
+**Refusals.** A refused command changes nothing, and the mix carries on.
+
+| The reply | Why |
 |-|-|
 | `error out-of-order POSITION` | The track has got to POSITION |
 | `error late POSITION` | Everything before POSITION is settled |
@@ -156,7 +185,7 @@ of audio is held back. Keep EARLY at least ATTACK, so that the dip is complete w
 | `error name-reused` | The command may have been meant for an earlier track with that name. This is checked before `too-many-changes` |
 | `error partial-frame` | BYTES isn't a whole number of frames |
 | `error too-long` | The track would pass position 10^12 |
-| `error too-many-tracks` | 32 tracks are open, or have ended and aren't fully settled |
+| `error too-many-tracks` | 32 tracks are open, or have an end position that's after the settled position |
 | `error too-many-changes` | The track has 4,096 volumes and fades, or 4,096 pans, at or after the settled position |
 | `error still-open NAME` | `finish` came before that track's `end` or `cut` |
 
@@ -177,86 +206,76 @@ sender's mix too. Otherwise, only the limits on pauses above apply. For comparis
 comes back at 192 KB a second.
 
 ## What's proved
-The proofs start from a command that has been read, and stop at the bytes that are handed to the
-connection. They assume that memory doesn't run out, and trust Stet's own libraries. They cover what
-each command does to a mix. That a connection keeps the same mix between commands is only tested.
+Stet's prover checks these for every mix, from a command that has been read to the bytes that are
+handed to the connection. It assumes that memory doesn't run out, and trusts Stet's own libraries.
 
-**Length and order**
-- Nothing is settled until every open track has covered it.
-- Before the next command is read, the mix is settled as far as the open track that's furthest
-  behind. With no track open, it's settled to the furthest end of any track. The audio has been sent
-  up to exactly EARLY + FALL frames before the settled position.
-- The audio is sent from position 0 with no gap and no repeat, in blocks of at most 8,192 frames.
-  Each block is sent just as the mixer returned it.
-- `done` only comes once every track has ended. Its length is the furthest end, and is exactly the
-  number of frames that have been sent. Its clamped count is the total of those blocks' counts.
+- **The output is whole.** It's returned in order, with no gap and no repeat. When `done` comes, it's
+  exactly as long as the furthest end of any track.
+- **Nothing comes early or late.** A stretch is settled just when every open track has covered it,
+  and all but the last EARLY + FALL settled frames are returned before the next command is read. The
+  track that the mix needs is never told to wait.
+- **Commands do no harm.** The mixer accepts one exactly when it's in order, on time, within the
+  limits and not refused for a reused name. A refused one changes nothing, and a command for one
+  track changes no other. A `cut` drops just what's at or after its position.
+- **The sum is right.** Each sample and instruction lands on the position that it was given. The
+  output is the rounded sum of the tracks at their volumes, pans and dip, which are truncated to
+  millionths. Without a `limit`, an overloud sum is clamped and counted, and never wraps around.
+- **Only background tracks dip,** and never below LEVEL. They're all the way down once a voice has
+  been active for ATTACK frames, and back up once none has been loud for HOLD + RELEASE frames,
+  unless one is about to be.
+- **A `limit` holds.** Each frame gets just the gain that's given above, and no sample's magnitude is
+  over CEILING.
+- **Nothing overflows or panics** while a command is parsed and carried out, or audio is mixed.
 
-**Commands**
-- A command only succeeds if the mixer accepted it, just as it was read and with the bytes that
-  followed it. None is carried out twice, and nothing else gives the mixer a command.
-- The mixer accepts a command exactly when it's in order, on time, within the limits and not refused
-  for a reused name. A refused one leaves the mix as it was.
-- The mixer refuses a volume, fade, pan or cut as `name-reused` exactly when the three conditions
-  above hold, counting every track that has ended in the mix. So it never does if no name was reused.
-- An ended track stops counting toward the 32 once it's settled. A settled volume, fade or pan stops
-  counting toward its track's 4,096 too, but that's only tested.
-- `samples`, `silence`, `end` and each instruction change only the track that they name. Every other
-  open track stays as it was, and an ended track still plays what it supplied.
-- A `cut` silences its track from POSITION on, and keeps the samples, volumes and pans before that.
-  Every other track stays as it was, and so does all that's settled. A cut is refused if it
-  would drop samples or declared silence that are settled.
-- A block that's in order is told to wait exactly when it's too far ahead, and never if it's the one
-  that the mix needs. The position that it's told is the first at which it fits.
-
-**The sound**
-- Each sample is taken from the right bytes, and played at the position that it was given, wherever
-  the blocks were cut. Declared silence is silent.
-- A volume, fade or pan changes nothing before its position, and sets the level from there until the
-  next one. A fade starts from the level that it finds, stays within a millionth of a straight line,
-  never overshoots, and is at its target at its end.
-- Each output sample is the sum of the tracks at their volumes, pans and dip, rounded to the nearest
-  sample. Each level, and each volume times its pan, is first cut to whole millionths. Without a
-  `limit`, a sum that fits 16 bits is kept, and any other is clamped and counted.
-- With a `limit`, each sum is then multiplied by just the gain that's given above. No sample's
-  magnitude is over CEILING, and none is clamped. A frame that's at least FALL before or RISE after
-  every peak over CEILING is untouched. LIMITED and PEAK are as they're given above.
-- Only background tracks dip, and never below LEVEL. They're all the way down once a voice has been
-  active for ATTACK frames. If EARLY is at least ATTACK, they're all the way down whenever a voice is
-  louder than THRESHOLD.
-- There's no dip when no voice is louder than THRESHOLD in the last HOLD + RELEASE frames or the next
-  EARLY frames.
-- No sum can overflow. Parsing a command, carrying it out and mixing never panic.
+The exact claims are beside the code. `stet prove` checks them, and `stet prove --list-claims` lists
+them.
 
 ## What's only tested
-- **Reading a line.** Each command is read back from generated values, and each number is tried at
-  and just past its limits. Rounding a level is tried on generated digits and exponents, from half a
-  millionth below to half above.
-- **The numbers in this page,** such as the ducking's defaults, the 32 tracks and the 262,144 frames
-  of lead. The proofs take those from the code.
-- **Replies.** That covers the wording of each line but `audio`, that a good command gets `ok`,
-  which error most refused ones get, and that the line comes after the command's audio.
-- **The connection.** Slow, silent and simultaneous callers, a full server and shutting down are
-  tested on a simulated network. test/run.stet runs four of the largest mixes at once through the
-  built server, cuts 31 tracks that are as far ahead as they may be, and gives 31 tracks one name and
-  levels that fill their lines. The slowest rates of reading and sending were only measured by hand,
-  on Linux over loopback.
-- **Memory.** test/run.stet also counts the mixes that servers of several sizes let in, and fills a
-  small one with the largest mixes, with and without the longest look-ahead. They all have to finish.
+These rest on the tests, which `stet test --scripts` runs.
 
-The mixer is also compared with a slow model, written apart from the code and its claims, on
-generated interleavings of tracks, instructions and cuts, with and without an early dip and a limit.
-The model mixes as if what was cut had never been sent. Some of those runs shorten the lead to six
-frames more than the look-ahead, so that blocks are told to wait and are sent again. In others, clips
-take turns with two names.
+- **Reading a line** gives the command that was written, with each level rounded to its nearest
+  millionth. That's tried on generated values, and at each number's limits.
+- **The replies** are worded as above, and each line comes after its command's audio. A good command
+  gets `ok`, and a refused one gets the right error. Of the wording, only that of `audio` is proved.
+- **The numbers in this page** are the ones in the code, such as the 32 tracks, the 262,144 frames
+  that a track may run ahead and the ducking's defaults. A settled instruction stops counting toward
+  its track's 4,096.
+- **A connection** keeps the same mix between commands. Slow, silent and simultaneous callers, a full
+  server and a shutdown are tried on a simulated network.
+- **A server has the memory** for the mixes that it lets in. test/run.stet fills a small built server
+  with the largest mixes, which all have to finish.
 
-Speed was measured by hand. An hour of a voice over music at 48 kHz, in 960-frame blocks, took 16
-seconds on one core, and 24 with EARLY and FALL at their largest. A single track took up to 1.9 times
-as long with them as without. The largest mix takes 56 MiB, or 61 with that look-ahead.
+The tests also compare the mixer with a slow model, on generated mixes. The model is written apart
+from both the code and its claims.
+
+## Memory and speed
+The server takes one mix at a time for each 128 MiB of its memory, and always at least one. That
+memory is the machine's or the container's, unless you set a limit such as `STET_MEMORY=2G`. On a
+server with less than 128 MiB, a very large mix can be lost partway. An ordinary one of four tracks
+finishes in 64 MiB.
+
+The figures below were measured by hand, on x86-64 Linux over loopback, and so were the slowest rates
+of reading and sending above. Other machines will differ a little.
+
+The largest mix has 32 stereo tracks that are full of instructions, and 31 of them are as far ahead
+as they may be. This is the peak resident memory (VmHWM) of a whole server that ran one such mix:
+
+| Cores (`STET_CORES`) | Idle | The largest mix | With EARLY and FALL at their largest |
+|-|-|-|-|
+| 1 | 2 MiB | 59 MiB | 65 MiB |
+| 4 | 3 MiB | 63 MiB | 66 MiB |
+| 16 | 5 MiB | 76 MiB | 80 MiB |
+
+An hour of a voice over music at 48 kHz, in 960-frame blocks, took about 16 seconds on one core, and
+up to 24 with EARLY and FALL at their largest.
 
 ## The code
 In src/, talk.stet serves a connection, and protocol.stet reads and writes its bytes. mixer.stet
 lines up the tracks (track.stet), each of which has a volume and a pan (envelope.stet). They're
-added up in bus.stet, and master.stet takes it from there. summing.stet holds each frame until
-ducking.stet knows its dip, limiting.stet holds it until it knows its gain (sliding_minimum.stet),
-and output.stet clamps it. The claims are beside the code, and lemmas/ has steps that only their
-proofs need.
+added up in bus.stet, and master.stet takes it from there. summing.stet holds each frame back until
+ducking.stet knows its dip, limiting.stet holds it back until it knows its gain
+(sliding_minimum.stet), and output.stet clamps it. lemmas/ has steps that only the proofs need.
+
+The tests of what a caller sees are in src/scenes/, which has a file for each subject, and those of
+connections are in src/main.tests. The slow model is in src/mixer.tests and src/limit_model.tests.
+NOTES.md has the rules that must always hold.
