@@ -49,6 +49,16 @@ pub proof fn leaves_the_rest_alone(limiter: Limiter, position: Int) {
   }
 
   claim limiter.output[position] == limiter.sums[position]
+
+  // No sum allows it less than the full gain. Without these steps, that takes a long search.
+  prove every at, sum in limiter.sums {
+    limiter.settings.gain_allowed_by(sum, at - position) >= unity
+  }
+
+  prove limiter.settings.gain_at(limiter.sums, position) == unity
+  prove limiter.gains[position] == unity
+  prove limiter.output[position].left == rounded(limiter.sums[position].left * unity)
+  prove limiter.output[position].right == rounded(limiter.sums[position].right * unity)
 }
 
 // ## Finding each gain
