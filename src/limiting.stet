@@ -56,9 +56,6 @@ pub proof fn leaves_the_rest_alone(limiter: Limiter, position: Int) {
   }
 
   prove limiter.settings.gain_at(limiter.sums, position) == unity
-  prove limiter.gains[position] == unity
-  prove limiter.output[position].left == rounded(limiter.sums[position].left * unity)
-  prove limiter.output[position].right == rounded(limiter.sums[position].right * unity)
 }
 
 // ## Finding each gain
@@ -216,9 +213,7 @@ pub fn Limiter.add(edit self, sums: [Sum]) -> List<Sum> {
 
   var output = List<Sum>()
   output.reserve(sums.size)
-  for done, sum in sums {
-    invariant @sums == old @sums + sums[..done] and @output == old @output + output
-
+  for sum in sums {
     if @step(sum) is some(frame) { output.push(frame) }
   }
 

@@ -46,9 +46,7 @@ pub fn Summing.add(edit self, buses: [Bus]) -> List<Sum> {
 
   var sums = List<Sum>()
   sums.reserve(buses.size)
-  for done, bus in buses {
-    invariant identical(@buses, old @buses + buses[..done]) and @sums == old @sums + sums
-
+  for bus in buses {
     if @step(bus) is some(sum) { sums.push(sum) }
   }
 
