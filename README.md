@@ -59,8 +59,8 @@ with wave.open("mix.wav", "wb") as output:
     python3 example.py
 
 It prints `done 144000 0`, which says that the mix has 144,000 frames and that no sample was too
-loud. It also writes mix.wav in the current folder. That's three seconds of the low tone, which fades
-in and out. After one second, it dips under the high tone, which plays on the left.
+loud. It also writes mix.wav in the current folder. That's three seconds of the low tone, which
+fades in and out. After one second, it dips under the high tone, which plays on the left.
 
 The rest of this page gives [the protocol](#the-protocol), [what's proved](#whats-proved),
 [what's only tested](#whats-only-tested), and the server's [memory and speed](#memory-and-speed).
@@ -99,10 +99,10 @@ A `volume`, `fade` or `pan` is called an *instruction*.
 frames. Such a block has at most 8,192 frames. CLAMPED counts the samples that were overloud, so one
 frame can add two.
 
-**Settling.** A track has *covered* the silence before its START, and the samples and silence that it
-has supplied. A stretch is *settled* as soon as every open track has covered it. With no track open,
-the mix is settled to the furthest end of any track. Settled audio is returned at once, unless it's
-*held back* because the mix looks ahead. Either way, it's too late to send anything for it.
+**Settling.** A track has *covered* the silence before its START, and the samples and silence that
+it has supplied. A stretch is *settled* as soon as every open track has covered it. With no track
+open, the mix is settled to the furthest end of any track. Settled audio is returned at once, unless
+it's *held back* because the mix looks ahead. Either way, it's too late to send anything for it.
 
 So open each track, and send each instruction, before the others cover its position. That means
 opening the earliest track first. Or have an empty track hold the mix at 0 while you open the others
@@ -122,9 +122,9 @@ The mix waits for an open track, so declare silence for it if the others go on p
 
 **Cutting.** A `cut` makes POSITION the track's end position, and can't be past where the track has
 got to. What it drops isn't heard, causes no dip, and adds nothing to CLAMPED, LIMITED or PEAK. The
-frames before it keep their volumes and pans, and no fade is added. What's settled can't be cut, even
-if it's still held back, and gets `error late`. So to end a program with its speech, cut the music
-while the voice is still open and holds the mix there:
+frames before it keep their volumes and pans, and no fade is added. What's settled can't be cut,
+even if it's still held back, and gets `error late`. So to end a program with its speech, cut the
+music while the voice is still open and holds the mix there:
 
     cut music 480000
     end host 480000
@@ -134,8 +134,8 @@ settled position passes START, POSITION may be as early as 0, unless that would 
 longer than every track, or the next rule refuses it.
 
 **Reusing a name.** A command always goes to the open track with its name. So that one meant for an
-earlier track doesn't land there, a `volume`, `fade`, `pan` or `cut` gets `error name-reused` when its
-POSITION is all of these:
+earlier track doesn't land there, a `volume`, `fade`, `pan` or `cut` gets `error name-reused` when
+its POSITION is all of these:
 - at or after the settled position
 - before the START of the open track with that name
 - before the end position of any earlier track with that name, whether it was ended or cut
@@ -160,14 +160,14 @@ start with its music down. Effects neither dip nor cause a dip.
 *peak* is the larger magnitude of its two sums, after dipping and rounding. Its *need* is CEILING /
 peak if the peak is over CEILING, and otherwise 1. Its *gain* is the least of its own need, each
 later frame's need plus distance / FALL, and each earlier frame's need plus distance / RISE, with
-each quotient truncated to whole millionths. Both sums are multiplied by the gain and rounded, halves away
-from zero. LIMITED counts the frames, silent or not, whose gain was below 1. PEAK is the greatest
-peak, or 0 in an empty mix.
+each quotient truncated to whole millionths. Both sums are multiplied by the gain and rounded,
+halves away from zero. LIMITED counts the frames, silent or not, whose gain was below 1. PEAK is the
+greatest peak, or 0 in an empty mix.
 
 **Looking ahead.** Until `finish`, audio is returned up to exactly EARLY + FALL frames before the
-settled position, even while no track is open. FALL counts as 0 without a `limit`. `duck` and `limit`
-are late once the settled position is above 0. Until then they may come in either order, and each
-wholly replaces the last of its kind. For speech at 48 kHz, try:
+settled position, even while no track is open. FALL counts as 0 without a `limit`. `duck` and
+`limit` are late once the settled position is above 0. Until then they may come in either order, and
+each wholly replaces the last of its kind. For speech at 48 kHz, try:
 
     duck 0.25 300 4800 14400 24000 4800
     limit 29204 480 24000
@@ -191,9 +191,9 @@ of audio is held back. Keep EARLY at least ATTACK, so that the dip is complete w
 
 The server closes the connection, and the mix is lost, after `error bad-command` (which includes a
 number that's out of range or isn't finite, or a line over 256 bytes), `error idle` (10 minutes
-between commands, or one in the middle of one), `error full` and `error shutting-down`. It also drops
-a caller that leaves its replies unread for a minute, or that's still being sent audio a few seconds
-into a shutdown. A mix is only complete if it ends with `done`.
+between commands, or one in the middle of one), `error full` and `error shutting-down`. It also
+drops a caller that leaves its replies unread for a minute, or that's still being sent audio a few
+seconds into a shutdown. A mix is only complete if it ends with `done`.
 
 **Slow callers.** To keep your mix, read at about 8 KB a second or more while replies are waiting.
 The server only learns of your reading in steps of some hundreds of KB, and resets the connection
@@ -209,8 +209,8 @@ comes back at 192 KB a second.
 Stet's prover checks these for every mix, from a command that has been read to the bytes that are
 handed to the connection. It assumes that memory doesn't run out, and trusts Stet's own libraries.
 
-- **The output is whole.** It's returned in order, with no gap and no repeat. When `done` comes, it's
-  exactly as long as the furthest end of any track.
+- **The output is whole.** It's returned in order, with no gap and no repeat. When `done` comes,
+  it's exactly as long as the furthest end of any track.
 - **Nothing comes early or late.** A stretch is settled just when every open track has covered it,
   and all but the last EARLY + FALL settled frames are returned before the next command is read. The
   track that the mix needs is never told to wait.
@@ -223,8 +223,8 @@ handed to the connection. It assumes that memory doesn't run out, and trusts Ste
 - **Only background tracks dip,** and never below LEVEL. They're all the way down once a voice has
   been active for ATTACK frames, and back up once none has been loud for HOLD + RELEASE frames,
   unless one is about to be.
-- **A `limit` holds.** Each frame gets just the gain that's given above, and no sample's magnitude is
-  over CEILING.
+- **A `limit` holds.** Each frame gets just the gain that's given above, and no sample's magnitude
+  is over CEILING.
 - **Nothing overflows or panics** while a command is parsed and carried out, or audio is mixed.
 
 The exact claims are beside the code. `stet prove` checks them, and `stet prove --list-claims` lists
@@ -240,10 +240,10 @@ These rest on the tests, which `stet test --scripts` runs.
 - **The numbers in this page** are the ones in the code, such as the 32 tracks, the 262,144 frames
   that a track may run ahead and the ducking's defaults. A settled instruction stops counting toward
   its track's 4,096.
-- **A connection** keeps the same mix between commands. Slow, silent and simultaneous callers, a full
-  server and a shutdown are tried on a simulated network.
-- **A server has the memory** for the mixes that it lets in. test/run.stet fills a small built server
-  with the largest mixes, which all have to finish.
+- **A connection** keeps the same mix between commands. Slow, silent and simultaneous callers, a
+  full server and a shutdown are tried on a simulated network.
+- **A server has the memory** for the mixes that it lets in. test/run.stet fills a small built
+  server with the largest mixes, which all have to finish.
 
 The tests also compare the mixer with a slow model, on generated mixes. The model is written apart
 from both the code and its claims.
@@ -254,8 +254,8 @@ memory is the machine's or the container's, unless you set a limit such as `STET
 server with less than 128 MiB, a very large mix can be lost partway. An ordinary one of four tracks
 finishes in 64 MiB.
 
-The figures below were measured by hand, on x86-64 Linux over loopback, and so were the slowest rates
-of reading and sending above. Other machines will differ a little.
+The figures below were measured by hand, on x86-64 Linux over loopback, and so were the slowest
+rates of reading and sending above. Other machines will differ a little.
 
 The largest mix has 32 stereo tracks that are full of instructions, and 31 of them are as far ahead
 as they may be. This is the peak resident memory (VmHWM) of a whole server that ran one such mix:
