@@ -102,7 +102,7 @@ frame can add two.
 **Settling.** A track has *covered* the silence before its START, and the samples and silence that
 it has supplied. A stretch is *settled* as soon as every open track has covered it. With no track
 open, the mix is settled to the furthest end of any track. Settled audio is returned at once, unless
-it's *held back* because the mix looks ahead. Either way, it's too late to send anything for it.
+it's *held back* because the mix looks ahead. Either way, no command can change what's in it.
 
 So open each track, and send each instruction, before the others cover its position. That means
 opening the earliest track first. Or have an empty track hold the mix at 0 while you open the others
